@@ -1,0 +1,80 @@
+// All that's on stage: the hand, the cord with its watches, and the volunteers' minds.
+import ./cast { Volunteer }
+import ./chain { Length }
+import ./cord { Cord, Knot, Tension, knots, middle }
+import ./hand { Grip, Hand }
+import ./mind { Mind }
+import ./watch { Watch }
+
+const seats = 12
+const first_tension: Tension = 6
+
+pub type Show { pub readonly hand: Hand, pub readonly cord: Cord, minds: [Mind; seats] }
+
+// The student's chain starts as the twin of Iris's.
+pub fn Show.new() -> Show {
+  var watches = [Watch { length: Volunteer.iris.first_length }; knots]
+  for who in Volunteer.all { watches[who.knot].length = who.first_length }
+  Show { hand: Hand {}, cord: Cord { watches, tension: first_tension }, minds: [Mind(); seats] }
+}
+
+pub fn Show.own_watch(self) -> Watch { @cord.watches[middle] }
+pub fn Show.watch_of(self, who: Volunteer) -> Watch { @cord.watches[who.knot] }
+pub fn Show.mind_of(self, who: Volunteer) -> Mind { @minds[Int(who)] }
+
+// Moves on by a tick.
+pub fn Show.step(edit self) {
+  // Nothing sways a volunteer but their own watch.
+  claim every who: Volunteer {
+    identical(@mind_of(who), (old self).mind_of(who).following(@watch_of(who).offset))
+  }
+
+  @hand.step()
+  @cord.step(@hand.held_at())
+  for seat, who in Volunteer.all {
+    @minds[seat] = @minds[seat].following(@cord.watches[who.knot].offset)
+  }
+}
+
+pub fn Show.set_length(edit self, knot: Knot, length: Length) {
+  claim identical(@cord.watches[knot], Watch { ..old @cord.watches[knot], length })
+
+  // Changing one chain never resets the others, or anything else.
+  claim every other in 0..knots {
+    other == knot or identical(@cord.watches[other], (old @cord).watches[other])
+  }
+
+  claim identical(@minds, old @minds) and identical(@hand, old @hand)
+  claim @cord.tension == old @cord.tension
+
+  @cord.watches[knot].length = length
+}
+
+pub fn Show.set_tension(edit self, tension: Tension) {
+  claim identical(self, Show { ..old self, cord: Cord { ..old @cord, tension } })
+
+  @cord.tension = tension
+}
+
+// An open hand closes on the watch wherever it has swung to.
+pub fn Show.set_grip(edit self, grip: Grip) {
+  claim identical(@minds, old @minds) and identical(@cord, old @cord)
+
+  if @hand.grip is :open and grip is not :open { @hand.offset = @own_watch().offset }
+  @hand.grip = grip
+}
+
+// Wakes everyone and stills every watch, or they'd only drop off again.
+pub fn Show.wake(edit self) {
+  claim every who: Volunteer { @mind_of(who).streak == 0 }
+  claim every knot in 0..knots {
+    @cord.watches[knot].length == (old @cord).watches[knot].length
+  }
+
+  for knot in 0..knots {
+    @cord.watches[knot] = Watch { length: @cord.watches[knot].length }
+  }
+
+  @hand = Hand {}
+  @minds = [Mind(); seats]
+}

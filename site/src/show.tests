@@ -1,0 +1,66 @@
+import ./prediction { predict }
+import ./spectrum { analyze }
+import ./watch { ticks_a_second }
+
+fn run(edit show: Show, seconds: Int) {
+  for _ in 0..seconds * ticks_a_second { show.step() }
+}
+
+fn sleepers(show: Show) -> List<Volunteer> {
+  Volunteer.all.filter(who => show.mind_of(who).is_asleep())
+}
+
+fn predicted(show: Show) -> Volunteer? { predict(analyze(show.hand.trace), show.cord)?.sleeper }
+
+fn swayed_at(rhythm: chain.Rhythm, seconds: Int) -> Show {
+  var show = Show()
+  show.set_grip(:steady(rhythm))
+  run(edit show, seconds)
+  show
+}
+
+test "each volunteer's own rhythm predicts them, and puts them alone to sleep" {
+  who = Volunteer.all[each(0..seats)]
+  show = swayed_at(chain.rhythm(who.first_length), 30)
+  expect predicted(show) == who
+  expect sleepers(show) == [who]
+}
+
+// Edith's chain prefers 80.7 swings a minute, and Leon's 86.3.
+test "a rhythm that no chain has predicts the nearest" {
+  expect predicted(swayed_at(83, 9)) == :edith
+  expect predicted(swayed_at(84, 9)) == :leon
+  expect predicted(swayed_at(35, 9)) == :jonah
+  expect predicted(swayed_at(400, 9)) == :felix
+}
+
+test "the prediction follows a chain that's changed, and a tie goes to the left" {
+  var show = swayed_at(93, 9)
+  expect predicted(show) == :iris
+  show.set_length(Volunteer.cora.knot, 41)
+  expect predicted(show) == :cora
+}
+
+test "a still hand predicts nobody, and nobody sleeps" {
+  var show = Show()
+  run(edit show, 20)
+  expect predicted(show) is none
+  expect sleepers(show).is_empty()
+}
+
+test "a watch that's let go and caught again doesn't jump" {
+  var show = swayed_at(93, 3)
+  show.set_grip(:open)
+  run(edit show, 2)
+  offset = show.own_watch().offset
+  show.set_grip(:led(offset))
+  show.step()
+  expect show.own_watch().offset == offset
+}
+
+test "those who are woken stay awake" {
+  var show = swayed_at(93, 30)
+  show.wake()
+  run(edit show, 20)
+  expect sleepers(show).is_empty()
+}
