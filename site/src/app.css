@@ -1,0 +1,21 @@
+main {
+  display: grid;
+  grid-template-columns: minmax(0, 1fr) 18.5rem;
+  gap: 0.75rem 1rem;
+  align-items: start;
+  max-width: clamp(70rem, 162vh, 110rem);
+  margin: 0 auto;
+  padding: 0.75rem 1.25rem 3rem;
+}
+
+header { grid-column: 1 / -1; display: flex; flex-wrap: wrap; align-items: baseline; gap: 0 1rem; }
+h1 { margin: 0; color: var(--gold); font-size: 1.9rem; font-weight: 500; letter-spacing: 0; }
+header p { margin: 0; color: var(--dim); font: italic 1.1rem var(--font-heading); }
+
+.theater { border: 1px solid var(--rule); border-radius: 15px; background: var(--panel); }
+
+@media (max-width: 999px) {
+  main { grid-template-columns: minmax(0, 1fr); padding-inline: 0.5rem; }
+  h1 { font-size: 1.6rem; }
+  header p { font-size: 0.95rem; }
+}

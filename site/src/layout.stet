@@ -1,0 +1,65 @@
+// Where things are on the stage, in the units of its picture.
+import ./cord { Cord, Knot, Tension, knots, middle, tightest }
+import ./chain
+import ./watch { Watch }
+
+pub const height = 620.0
+pub const floor = 552.0
+pub const cord_top = 40.0
+pub const units_a_centimeter = 3.1
+
+// The cord really moves by a few millimeters, so it's drawn as moving this many times as far.
+const sway_boost = 4.0
+const widest_sway = 14.0
+
+pub data Point { x: F64, y: F64 }
+
+pub fn Point.text(self) -> Text { "{@x.to_fixed(1)} {@y.to_fixed(1)}" }
+
+// `aisle` is the room on each side of the student, and `spacing` is between the volunteers.
+pub table Layout | width: F64 | aisle: F64 | spacing: F64 {
+  wide           | 1200.0     | 122.0      | 80.0
+  narrow         | 740.0      | 84.0       | 47.0
+}
+
+// Where a knot is when nothing moves.
+pub fn Layout.knot_at(self, knot: Knot, tension: Tension) -> Point {
+  places = F64(knot - middle)
+  out = if knot == middle {
+    0.0
+  } else {
+    (@aisle + (places.abs() - 1.0) * @spacing).copysign(places)
+  }
+
+  sag = 4.0 + 5.0 * F64(tightest - tension)
+  half = @width / 2.0
+  Point { x: half + out, y: cord_top + sag * (1.0 - (out / half).powi(2)) }
+}
+
+// A watch as it's drawn. Its knot has swayed from `rest` to `pivot`, and `angle` is in radians.
+pub data Hanging { rest: Point, pivot: Point, drop: F64, angle: F64 }
+
+pub fn Layout.hang(self, cord: Cord) -> List<Hanging> {
+  tugs = cord.tugs()
+  List.filled_by(
+    knots,
+    knot => hang_one(cord.watches[knot], @knot_at(knot, cord.tension), tugs[knot]),
+  )
+}
+
+fn hang_one(watch: Watch, rest: Point, tug: F64) -> Hanging {
+  sway = tug / chain.pace(watch.length) * units_a_centimeter * sway_boost
+  Hanging {
+    rest,
+    pivot: Point { ..rest, x: rest.x + widest_sway * (sway / widest_sway).tanh() },
+    drop: F64(watch.length) * units_a_centimeter,
+    angle: watch.offset / F64(watch.length),
+  }
+}
+
+pub fn Hanging.center(self) -> Point {
+  Point { x: @pivot.x + @drop * @angle.sin(), y: @pivot.y + @drop * @angle.cos() }
+}
+
+// Where the watch is when nothing moves.
+pub fn Hanging.home(self) -> Point { Point { ..@rest, y: @rest.y + @drop } }

@@ -1,0 +1,43 @@
+// Drawings of the cord and the watches.
+import ./layout { Hanging, Layout, Point, cord_top, units_a_centimeter }
+import ./mind { wide_swing }
+
+pub view Rope(plan: Layout, hangings: [Hanging]) {
+  live knots = hangings.map(hanging => hanging.pivot.text()).join(" ")
+  live points = "0 {cord_top} {@knots} {plan.width} {cord_top}"
+
+  <polyline class="rope" points={@points}/>
+  <polyline class="twist" points={@points}/>
+}
+
+// It's drawn hanging straight down from the origin, and then turned.
+pub view PocketWatch(hanging: Hanging, size: F64, color: Literal, ...g) {
+  live degrees = (-hanging.angle).to_degrees().to_fixed(1)
+
+  <g transform="translate({hanging.pivot.text()}) rotate({@degrees})" ...>
+    <line class="thread" y2={hanging.drop}/>
+    <line class="links" y2={hanging.drop}/>
+    <circle class="knot" r="4.5"/>
+    <g class="watch" transform="translate(0 {hanging.drop}) scale({size})">
+      <circle class="bow" cy="-19" r="3.5"/>
+      <circle class="case" r="15" fill={color}/>
+      <circle class="dial" r="11.5"/>
+      <circle class="hours" r="9.3" pathLength="12"/>
+      <path class="hands" d="M -4 -3.5 L 0 0 L 6 -4.5"/>
+    </g>
+  </g>
+}
+
+// The two marks that the middle of a watch has to pass for its swing to be wide.
+pub view WideMarks(rest: Point, drop: F64) {
+  live degrees = (wide_swing * units_a_centimeter / drop).to_degrees()
+
+  for side in [-1, 1] {
+    <line
+      class="mark"
+      y1={drop - 7.0}
+      y2={drop + 7.0}
+      transform="translate({rest.text()}) rotate({F64(side) * @degrees})"
+    />
+  }
+}

@@ -1,0 +1,17 @@
+/* From the front, the layers are a spotlight, the shadows in the wings and the curtain's folds. */
+#stage {
+  display: block;
+  width: 100%;
+  border-radius: 14px 14px 0 0;
+  touch-action: none;
+  outline-offset: -2px;
+  background:
+    conic-gradient(at 50% -45%, #0000 169deg, #ffdf9e22 173deg 187deg, #0000 191deg),
+    radial-gradient(ellipse 75% 90% at 50% 40%, #0000 25%, #12050fcc),
+    repeating-linear-gradient(90deg, #3c0e20, #5c172b 1.6%, #671c31 2.3%, #4a1225 3.6%, #3c0e20 4.35%);
+}
+
+.boards { fill: #4a2c22; }
+.pool { fill: #ffdf9e2e; }
+.apron { fill: #1b0f18; }
+.trim { fill: var(--brass); }

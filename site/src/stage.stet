@@ -1,0 +1,40 @@
+// The stage, put together from its drawings.
+import ./cast { Volunteer }
+import ./cord { middle }
+import ./gestures
+import ./layout { Layout, floor, height }
+import ./rigging { PocketWatch, Rope, WideMarks }
+import ./theater
+
+pub view Stage(plan: Layout) {
+  live hangings = plan.hang(theater.running.cord)
+
+  <svg
+    id="stage"
+    viewBox="0 0 {plan.width} {height}"
+    role="application"
+    aria-label="The stage. The left and right arrows sway the gold watch, and Space lets go."
+    tabindex="0"
+    on.pointerdown={gestures.press(event, plan)}
+    on.pointermove={gestures.move(event, plan)}
+    on.pointerup={gestures.release(event)}
+    on.pointercancel={gestures.release(event)}
+    on.keydown={gestures.press_key(event)}
+  >
+    <Boards width={plan.width}/>
+    <Rope plan={plan} hangings={@hangings}/>
+    for who in Volunteer.all {
+      hanging = @hangings[who.knot]
+      <WideMarks rest={hanging.rest} drop={hanging.drop}/>
+      <PocketWatch id="watch-{who.name}" hanging={hanging} size={1.0} color="silver"/>
+    }
+    <PocketWatch id="watch-own" hanging={@hangings[middle]} size={1.45} color="#f0c767"/>
+  </svg>
+}
+
+view Boards(width: F64) {
+  <rect class="boards" y={floor - 22.0} width={width} height="36"/>
+  <ellipse class="pool" cx={width / 2.0} cy={floor - 3.0} rx="150" ry="14"/>
+  <rect class="apron" y={floor + 14.0} width={width} height={height - floor}/>
+  <rect class="trim" y={floor + 13.0} width={width} height="2"/>
+}

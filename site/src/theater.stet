@@ -1,0 +1,24 @@
+// The page's state: the show that's running, and the ways to change it.
+import ./hand { Grip }
+import ./show { Show }
+import ./watch { tick }
+
+// A hidden tab gets no frames, so a longer gap than this many seconds counts as a pause.
+const longest_frame = 0.25
+
+pub var running = Show()
+
+task keep_time {
+  var last_frame = await Window.next_frame(), owed = 0.0
+  loop {
+    now = await Window.next_frame()
+    owed += min((now - last_frame) / 1000.0, longest_frame)
+    last_frame = now
+    while owed >= tick {
+      owed -= tick
+      @running.step()
+    }
+  }
+}
+
+pub fn set_grip(grip: Grip) { @running.set_grip(grip) }
