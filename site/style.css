@@ -13,6 +13,6 @@
   --dim: #bda9b4;
 }
 
-body { background: var(--night); color: var(--cream); }
+html, body { background: var(--night); color: var(--cream); }
 
 svg { user-select: none; -webkit-user-select: none; }

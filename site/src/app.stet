@@ -16,7 +16,7 @@ task follow_window {
 }
 
 view Page() {
-  <main class="dark">
+  <main>
     <header>
       <h1>"The Hypnotist’s Watches"</h1>
       <p>"Sway one watch, and see which of the others answers."</p>

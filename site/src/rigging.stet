@@ -29,7 +29,7 @@ pub view PocketWatch(hanging: Hanging, size: F64, color: Literal, ...g) {
 }
 
 // The two marks that the middle of a watch has to pass for its swing to be wide.
-pub view WideMarks(rest: Point, drop: F64) {
+pub view WideMarks(pivot: Point, drop: F64) {
   live degrees = (wide_swing * units_a_centimeter / drop).to_degrees()
 
   for side in [-1, 1] {
@@ -37,7 +37,7 @@ pub view WideMarks(rest: Point, drop: F64) {
       class="mark"
       y1={drop - 7.0}
       y2={drop + 7.0}
-      transform="translate({rest.text()}) rotate({F64(side) * @degrees})"
+      transform="translate({pivot.text()}) rotate({F64(side) * @degrees})"
     />
   }
 }

@@ -3,6 +3,9 @@ import ./cast { Volunteer }
 import ./cord { middle }
 import ./gestures
 import ./layout { Layout, floor, height }
+import ./looks
+import ./nameplates { Nameplate }
+import ./people { Sitter, Student }
 import ./rigging { PocketWatch, Rope, WideMarks }
 import ./theater
 
@@ -22,11 +25,17 @@ pub view Stage(plan: Layout) {
     on.keydown={gestures.press_key(event)}
   >
     <Boards width={plan.width}/>
+    for who in Volunteer.all {
+      state = theater.running.mind_of(who)
+      <Sitter who={who} hanging={@hangings[who.knot]} state={state}/>
+      <Nameplate who={who} plan={plan} x={@hangings[who.knot].rest.x} state={state}/>
+    }
+    <Student hanging={@hangings[middle]} is_holding={theater.is_holding}/>
     <Rope plan={plan} hangings={@hangings}/>
     for who in Volunteer.all {
       hanging = @hangings[who.knot]
-      <WideMarks rest={hanging.rest} drop={hanging.drop}/>
-      <PocketWatch id="watch-{who.name}" hanging={hanging} size={1.0} color="silver"/>
+      <WideMarks pivot={hanging.pivot} drop={hanging.drop}/>
+      <PocketWatch id="watch-{who.name}" hanging={hanging} size={1.0} color={looks.of(who).color}/>
     }
     <PocketWatch id="watch-own" hanging={@hangings[middle]} size={1.45} color="#f0c767"/>
   </svg>

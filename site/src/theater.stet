@@ -8,6 +8,8 @@ const longest_frame = 0.25
 
 pub var running = Show()
 
+pub live is_holding = @running.hand.grip is not :open
+
 task keep_time {
   var last_frame = await Window.next_frame(), owed = 0.0
   loop {

@@ -1,0 +1,5 @@
+text { font: 19px var(--font-heading); text-anchor: middle; }
+.crowded text { font-size: 24px; }
+
+.lamp { opacity: 0.2; transition: opacity 0.2s; }
+.lit { opacity: 1; }

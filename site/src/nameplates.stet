@@ -1,0 +1,32 @@
+// The names along the front of the stage, with a lamp for each wide swing in a row.
+import ./cast { Volunteer }
+import ./layout { Layout, floor }
+import ./looks
+import ./mind { Mind, swings_to_sleep }
+
+pub view Nameplate(who: Volunteer, plan: Layout, x: F64, state: Mind) {
+  // On a phone there's no room for the lamps, and the names take two rows.
+  live drop = if plan == :narrow and Int(who) % 2 == 1 { 23.0 } else { 0.0 }
+
+  <g
+    id="plate-{who.name}"
+    class.crowded={plan == :narrow}
+    transform="translate({x} {floor + 37.0 + @drop})"
+    fill={looks.of(who).color}
+  >
+    <text>{who.title}</text>
+    if plan == :wide {
+      for i in 0..swings_to_sleep {
+        <rect
+          class="lamp"
+          class.lit={i < state.streak}
+          x={F64(i) * 6.5 - 31.5}
+          y="9"
+          width="4.5"
+          height="10"
+          rx="2"
+        />
+      }
+    }
+  </g>
+}
