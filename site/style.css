@@ -16,3 +16,6 @@
 html, body { background: var(--night); color: var(--cream); }
 
 svg { user-select: none; -webkit-user-select: none; }
+
+h2 { margin: 0; font: 500 1.05rem var(--font-heading); letter-spacing: 0; }
+small { color: var(--dim); font: 0.78rem / 1.35 var(--font-sans); }

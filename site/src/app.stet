@@ -1,6 +1,7 @@
 // The Hypnotist's Watches: sway one watch, and see which of a dozen others answers.
 import ./layout { Layout }
 import ./stage { Stage }
+import ./strip { Strip }
 
 var plan = plan_for_window()
 
@@ -23,6 +24,7 @@ view Page() {
     </header>
     <div class="theater">
       <Stage plan={@plan}/>
+      <Strip plan={@plan}/>
     </div>
   </main>
 }

@@ -1,6 +1,8 @@
 // The page's state: the show that's running, and the ways to change it.
 import ./hand { Grip }
+import ./prediction { predict }
 import ./show { Show }
+import ./spectrum { analyze }
 import ./watch { tick }
 
 // A hidden tab gets no frames, so a longer gap than this many seconds counts as a pause.
@@ -9,6 +11,11 @@ const longest_frame = 0.25
 pub var running = Show()
 
 pub live is_holding = @running.hand.grip is not :open
+
+// The trace changes less often than the show, so naming it saves analyzing it on every frame.
+pub live trace = @running.hand.trace
+pub live rhythms = analyze(@trace)
+pub live predicted = predict(@rhythms, @running.cord)
 
 task keep_time {
   var last_frame = await Window.next_frame(), owed = 0.0

@@ -1,0 +1,41 @@
+// The arithmetic behind the charts.
+import ./chain { fastest, slowest }
+import ./layout { Point }
+
+// Every chain's rhythm is between these two, so that stretch gets most of the strip.
+pub const band_start = 56.0
+pub const band_end = 150.0
+const band_left = 0.07
+const band_right = 0.85
+
+// How far along the strip a rhythm is, from 0 to 1. Each of its three stretches is logarithmic.
+pub fn along_strip(rhythm: F64) -> F64 {
+  if rhythm < band_start {
+    band_left * share(rhythm, F64(slowest), band_start)
+  } else if rhythm < band_end {
+    band_left + (band_right - band_left) * share(rhythm, band_start, band_end)
+  } else {
+    band_right + (1.0 - band_right) * share(rhythm, band_end, F64(fastest))
+  }
+}
+
+fn share(value: F64, low: F64, high: F64) -> F64 { (value / low).ln() / (high / low).ln() }
+
+// A polyline's points for values that are spread over `width`, and rise by `scale` for each unit.
+pub fn line(values: [F64], width: F64, scale: F64) -> Text {
+  require values.size >= 2
+
+  step = width / F64(values.size - 1)
+  List
+    .filled_by(values.size, i => Point { x: F64(i) * step, y: 0.0 - values[i] * scale }.text())
+    .join(" ")
+}
+
+expect line([0.0, 2.0, -1.0], 10.0, 3.0) == "0.0 0.0 5.0 -6.0 10.0 3.0"
+expect along_strip(30.0) == 0.0 and along_strip(600.0) == 1.0
+
+test "a faster rhythm is always farther right" {
+  for rhythm in slowest..fastest {
+    expect along_strip(F64(rhythm)) < along_strip(F64(rhythm + 1))
+  }
+}

@@ -1,0 +1,145 @@
+// The strip under the stage, which breaks the hand's movement into rhythms and names the sleeper.
+import ./cast { Volunteer }
+import ./chain { fastest, slowest }
+import ./hand { recent_seconds }
+import ./layout { Layout, Point }
+import ./looks
+import ./plot { along_strip, band_end, band_start }
+import ./prediction { Prediction }
+import ./spectrum { Spectrum, Wave }
+import ./theater
+
+const height = 142.0
+const baseline = 122.0
+const tallest = 78.0
+
+// A rhythm this many centimeters wide fills the chart. A wider one shrinks the chart to fit.
+const full_width = 14.0
+
+pub view Strip(plan: Layout) {
+  live peaks = theater.rhythms.peaks()
+  live main_peaks: List<Wave> = @peaks[..min(@peaks.size, 2)]
+
+  <section aria-label="The rhythms in her hand">
+    <div>
+      <h2>"Her hand’s last {recent_seconds} seconds…"</h2>
+      <Movement peaks={@main_peaks} width={if plan == :wide { 240.0 } else { 370.0 }}/>
+    </div>
+    <div>
+      <h2>
+        "…and the rhythms in them " <small>"in swings a minute, with a pin for each chain"</small>
+      </h2>
+      <Rhythms peaks={@main_peaks} width={if plan == :wide { 640.0 } else { 370.0 }}/>
+    </div>
+    <p id="prediction">
+      if theater.predicted is some(predicted) {
+        <Verdict predicted={predicted}/>
+      } else {
+        "Her hand has no rhythm, so nobody is predicted."
+      }
+    </p>
+  </section>
+}
+
+view Verdict(predicted: Prediction) {
+  live who = predicted.sleeper
+  live own = chain.rhythm(theater.running.watch_of(@who).length)
+
+  "Predicted sleeper: "
+  <strong style.color={looks.of(@who).color}>{@who.title}</strong>
+  ". The strongest rhythm is {predicted.rhythm}, and the nearest chain prefers {@own}."
+}
+
+// The hand's trace, and under it the two strongest of the plain waves that add up to it.
+view Movement(peaks: [Wave], width: F64) {
+  live span = width - 38.0
+
+  <svg
+    viewBox="0 0 {width} {height}"
+    role="img"
+    aria-label="The hand’s movement, and its main waves"
+  >
+    <g transform="translate(36 33)">
+      <text class="row-name" x="-6" y="4">"hand"</text>
+      <polyline class="trace" points={plot.line(theater.trace, @span, 1.35)}/>
+    </g>
+    for rank, wave in peaks key rank {
+      <g class="wave rank-{rank}" transform="translate(36 {87 + rank * 37})">
+        <text class="row-name" x="-6" y="4">"{wave.rhythm}"</text>
+        <polyline points={plot.line(wave.trace(), @span, 0.8)}/>
+      </g>
+    }
+  </svg>
+}
+
+view Rhythms(peaks: [Wave], width: F64) {
+  live scale = tallest / max(peaks.first()?.width else 0.0, full_width)
+
+  <svg
+    id="rhythms"
+    viewBox="0 0 {width} {height}"
+    role="img"
+    aria-label="The strength of each rhythm"
+  >
+    <Axis width={width}/>
+    <polygon class="strengths" points={outline(theater.rhythms, width, @scale)}/>
+    for who in Volunteer.all { <Pin who={who} width={width}/> }
+    for rank, wave in peaks key rank {
+      top = Point { x: along_strip(F64(wave.rhythm)) * width, y: baseline - wave.width * @scale }
+      <g class="peak rank-{rank}" transform="translate({top.text()})">
+        <circle r="3.5"/>
+        <text y="-8">"{wave.rhythm}"</text>
+      </g>
+    }
+  </svg>
+}
+
+fn outline(rhythms: Spectrum, width: F64, scale: F64) -> Text {
+  var points = "{width} {baseline} 0 {baseline}"
+  for rhythm in slowest..=fastest {
+    y = baseline - rhythms.wave(rhythm).width * scale
+    points.add(" {Point { x: along_strip(F64(rhythm)) * width, y }.text()}")
+  }
+
+  points
+}
+
+view Axis(width: F64) {
+  live left = along_strip(band_start) * width
+
+  <rect
+    class="band"
+    x={@left}
+    width={along_strip(band_end) * width - @left}
+    height={baseline}
+    rx="4"
+  />
+  <path class="axis" d="M 0 {baseline} H {width}"/>
+  for rhythm in [40, 60, 70, 80, 90, 100, 120, 140, 240, 480] {
+    x = along_strip(F64(rhythm)) * width
+    <path class="axis" d="M {x} {baseline} v 4"/>
+    <text class="tick" x={x} y={height - 3.0}>"{rhythm}"</text>
+  }
+}
+
+// A pin steps down for each earlier one that it would cover.
+view Pin(who: Volunteer, width: F64) {
+  live x = pin_x(who, width)
+  live covered = Volunteer.all[..Int(who)].count(other => (pin_x(other, width) - @x).abs() < 14.0)
+  live y = 12.0 + F64(min(@covered, 6)) * 16.0
+
+  <g
+    id="pin-{who.name}"
+    class="pin"
+    class.predicted={theater.predicted?.sleeper == who}
+    style.color={looks.of(who).color}
+  >
+    <path d="M {@x} {@y} V {baseline}"/>
+    <circle cx={@x} cy={@y} r="8.5"/>
+    <text x={@x} y={@y + 4.0}>{who.title.first_bytes(1)}</text>
+  </g>
+}
+
+fn pin_x(who: Volunteer, width: F64) -> F64 {
+  along_strip(chain.swings_a_minute(theater.running.watch_of(who).length)) * width
+}

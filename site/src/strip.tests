@@ -1,0 +1,43 @@
+import test_tabs { css, wait }
+import ./helpers { numbers, open_page, sway }
+
+with test_tabs
+
+const nobody = "Her hand has no rhythm, so nobody is predicted."
+
+test "the strip names the sleeper while she sways, and nobody before or after" {
+  tab = open_page()
+  expect tab.texts(css("#prediction")) == [nobody]
+  sway(tab, 120, 10)
+  expect tab.texts(css("#prediction"))
+    == ["Predicted sleeper: Greta. The strongest rhythm is 120, and the nearest chain prefers 125."]
+  expect tab.texts(css(".pin.predicted")) == ["G"]
+
+  // Keys jerk the hand, which adds a rhythm that's three times as fast.
+  expect tab.texts(css(".peak")) == ["120", "360"]
+  expect tab.texts(css(".wave")) == ["120", "360"]
+
+  tab.press("space")
+  wait(8s)
+  expect tab.texts(css("#prediction")) == [nobody]
+  expect tab.count(css(".peak")) == 0 and tab.count(css(".pin.predicted")) == 0
+}
+
+// Dev's 36 cm chain prefers 99.7, and 100 is at 640 * (0.07 + 0.78 * ln(100/56) / ln(150/56)).
+test "the curve's top, its label and the matching pin all stand over the same rhythm" {
+  tab = open_page()
+  sway(tab, 100, 10)
+  points = numbers(tab, ".strengths", "points").chunks(2).map(pair => (pair[0], pair[1]))
+  (x, y) = points.min_by(point => point.1.ordered_bits()) else panic("there's no curve")
+  expect x.is_near(338.6, 0.1) and y == 44.0
+  expect numbers(tab, ".peak.rank-0", "transform") == [x, y]
+  expect numbers(tab, "#pin-dev circle", "cx")[0].is_near(337.0, 0.2)
+}
+
+test "the trace shows the newest movement at its right end" {
+  tab = open_page()
+  tab.press_in(css("#stage"), "right")
+  wait(2s)
+  points = numbers(tab, ".trace", "points")
+  expect points[1] == 0.0 and points.last() == -18.9
+}
