@@ -2,7 +2,6 @@ main {
   display: grid;
   grid-template-columns: minmax(0, 1fr) 18.5rem;
   gap: 0.75rem 1rem;
-  align-items: start;
   max-width: clamp(70rem, 162vh, 110rem);
   margin: 0 auto;
   padding: 0.75rem 1.25rem 3rem;
@@ -12,7 +11,15 @@ header { grid-column: 1 / -1; display: flex; flex-wrap: wrap; align-items: basel
 h1 { margin: 0; color: var(--gold); font-size: 1.9rem; font-weight: 500; letter-spacing: 0; }
 header p { margin: 0; color: var(--dim); font: italic 1.1rem var(--font-heading); }
 
-.theater { border: 1px solid var(--rule); border-radius: 15px; background: var(--panel); }
+.theater, aside { border: 1px solid var(--rule); border-radius: 15px; background: var(--panel); }
+
+aside {
+  display: grid;
+  grid-template-columns: repeat(auto-fit, minmax(15rem, 1fr));
+  gap: 1rem 2rem;
+  align-content: space-between;
+  padding: 0.9rem 1rem;
+}
 
 @media (max-width: 999px) {
   main { grid-template-columns: minmax(0, 1fr); padding-inline: 0.5rem; }

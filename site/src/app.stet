@@ -1,4 +1,5 @@
 // The Hypnotist's Watches: sway one watch, and see which of a dozen others answers.
+import ./controls { Controls }
 import ./layout { Layout }
 import ./stage { Stage }
 import ./strip { Strip }
@@ -26,5 +27,8 @@ view Page() {
       <Stage plan={@plan}/>
       <Strip plan={@plan}/>
     </div>
+    <aside>
+      <Controls/>
+    </aside>
   </main>
 }

@@ -1,10 +1,17 @@
 // What the pointer and the keys do on the stage.
+import ./cast { Volunteer }
+import ./chain { Length, longest, shortest }
 import ./hand { steady_width }
 import ./layout { Layout, Point, units_a_centimeter }
 import ./theater
 
-// Only the pointer that began a drag can move it or end it.
-var pointer: Int? = none
+// A press can slip by this much and still only choose someone, without changing their chain.
+const slip = 8.0
+
+type Drag = swaying | adjusting(who: Volunteer, from_y: F64, from_length: Length)
+
+// Each pointer that's down has its own drag, so one finger can change a chain while another sways.
+var drags = Map<Int, Drag>()
 
 fn on_stage(event: PointerEvent, plan: Layout) -> Point {
   scale = plan.width / event.width
@@ -12,21 +19,39 @@ fn on_stage(event: PointerEvent, plan: Layout) -> Point {
 }
 
 pub fn press(event: PointerEvent, plan: Layout) {
-  if event.button != 0 or @pointer is not none { return }
-  if (on_stage(event, plan).x - plan.width / 2.0).abs() < plan.aisle - plan.spacing / 2.0 {
-    @pointer = event.id
+  if event.button != 0 { return }
+  point = on_stage(event, plan)
+  knot = plan.knot_under(point, theater.running.cord)
+  if Volunteer.all.first_where(who => who.knot == knot) is some(who) {
+    theater.choose(who)
+    @drags[event.id] = :adjusting(who, point.y, theater.running.watch_of(who).length)
+  } else if not @drags.any((_, drag) => drag is :swaying) {
+    @drags[event.id] = :swaying
     move(event, plan)
   }
 }
 
 pub fn move(event: PointerEvent, plan: Layout) {
-  if @pointer != event.id { return }
-  theater.set_grip(:led((on_stage(event, plan).x - plan.width / 2.0) / units_a_centimeter))
+  drag = @drags.get(event.id) else return
+  point = on_stage(event, plan)
+  match drag {
+    :swaying => theater.set_grip(:led((point.x - plan.width / 2.0) / units_a_centimeter))
+    :adjusting(who, from_y, from_length) =>
+      theater.set_length(who.knot, dragged(from_length, point.y - from_y))
+  }
+}
+
+fn dragged(length: Length, distance: F64) -> Length {
+  change = (distance - distance.clamp(-slip, slip)) / units_a_centimeter
+  (F64(length) + change).round().to_int_clamped(shortest, longest)
 }
 
 pub fn release(event: PointerEvent) {
-  if @pointer != event.id { return }
-  @pointer = none
+  if @drags.swap_remove(event.id) is some(:swaying) { theater.set_grip(:open) }
+}
+
+fn let_go() {
+  @drags.retain((_, drag) => drag is not :swaying)
   theater.set_grip(:open)
 }
 
@@ -35,7 +60,7 @@ pub fn press_key(event: KeyEvent) {
   match event.key {
     "ArrowLeft" => theater.set_grip(:led(-steady_width))
     "ArrowRight" => theater.set_grip(:led(steady_width))
-    " " | "Escape" => theater.set_grip(:open)
+    " " | "Escape" => let_go()
     else => return
   }
 

@@ -1,5 +1,5 @@
 import test_tabs { becomes_true, css, wait }
-import ./helpers { grab, lean, open_page, point, sway, widest_lean }
+import ./helpers { grab, lean, open_page, point, readings, sway, widest_lean }
 
 with test_tabs
 
@@ -57,4 +57,35 @@ test "a second finger doesn't disturb the first, and an interrupted touch lets g
   expect (lean(tab, "own") - 14.0).abs() < 0.5
   tab.cancel_touch()
   expect becomes_true(1s, () => lean(tab, "own") < -12.0)
+}
+
+test "Space ends a drag, so that the next move doesn't snatch the watch back" {
+  tab = open_page()
+  grab(tab)
+  tab.press_in(css("#stage"), "space")
+  point(tab, 631.0, 190.0)
+  expect tab.is_disabled("Let go")
+}
+
+test "a press chooses a volunteer, and a drag changes their chain until it ends" {
+  tab = open_page()
+  point(tab, 78.0, 320.0)
+  tab.pointer_down()
+  point(tab, 78.0, 314.0)
+  expect tab.value("Ada’s chain") == "63"
+  point(tab, 300.0, 250.0)
+  expect tab.value("Ada’s chain") == "43"
+  point(tab, 300.0, 10.0)
+  tab.pointer_up()
+  point(tab, 78.0, 400.0)
+  expect readings(tab)[0] == "18 cm, prefers 141"
+}
+
+test "choosing a volunteer doesn't stop a steady sway" {
+  tab = open_page()
+  tab.type("Steady sway", "90")
+  point(tab, 78.0, 320.0)
+  tab.pointer_down()
+  tab.pointer_up()
+  expect readings(tab)[..2] == ["63 cm, prefers 75", "90 swings a minute"]
 }

@@ -1,5 +1,6 @@
 // Steps and readings that the page's tests share.
 import test_tabs { BrowserTab, css, open_tab, wait }
+import ./cast { Volunteer }
 
 // Fewer frames make a long sway quicker to test, and the motion is the same.
 pub fn open_page() -> BrowserTab {
@@ -42,4 +43,11 @@ pub fn widest_lean(tab: BrowserTab, name: Str) -> F64 {
   }
 
   widest
+}
+
+// What the four sliders read: the chosen chain, the steady sway, her own chain and the cord.
+pub fn readings(tab: BrowserTab) -> List<Text> { tab.texts(css(".reading")) }
+
+pub fn sleepers(tab: BrowserTab) -> List<Volunteer> {
+  Volunteer.all.filter(who => tab.count(css("#sitter-{who.name}.asleep")) == 1)
 }

@@ -12,6 +12,9 @@ pub const units_a_centimeter = 3.1
 const sway_boost = 4.0
 const widest_sway = 14.0
 
+// A press this near the middle of a watch is on it.
+const watch_margin = 22.0
+
 pub data Point { x: F64, y: F64 }
 
 pub fn Point.text(self) -> Text { "{@x.to_fixed(1)} {@y.to_fixed(1)}" }
@@ -21,6 +24,9 @@ pub table Layout | width: F64 | aisle: F64 | spacing: F64 {
   wide           | 1200.0     | 122.0      | 80.0
   narrow         | 740.0      | 84.0       | 47.0
 }
+
+// A press this near the middle takes hold of the student's watch.
+pub fn Layout.grip_margin(self) -> F64 { @aisle - @spacing / 2.0 }
 
 // Where a knot is when nothing moves.
 pub fn Layout.knot_at(self, knot: Knot, tension: Tension) -> Point {
@@ -63,3 +69,19 @@ pub fn Hanging.center(self) -> Point {
 
 // Where the watch is when nothing moves.
 pub fn Hanging.home(self) -> Point { Point { ..@rest, y: @rest.y + @drop } }
+
+// The knot that a press is meant for. A watch under it wins, even one that has swung over a
+// neighbor, and otherwise it's the nearest column.
+pub fn Layout.knot_under(self, point: Point, cord: Cord) -> Knot {
+  hangings = @hang(cord)
+  var nearest = middle
+  for knot in 0..knots {
+    center = hangings[knot].center()
+    if (center.x - point.x).hypot(center.y - point.y) < watch_margin { return knot }
+    if (hangings[knot].rest.x - point.x).abs() < (hangings[nearest].rest.x - point.x).abs() {
+      nearest = knot
+    }
+  }
+
+  if (point.x - @width / 2.0).abs() < @grip_margin() { middle } else { nearest }
+}

@@ -4,16 +4,18 @@ import ./layout { Layout, floor }
 import ./looks
 import ./mind { Mind, swings_to_sleep }
 
-pub view Nameplate(who: Volunteer, plan: Layout, x: F64, state: Mind) {
+pub view Nameplate(who: Volunteer, plan: Layout, x: F64, state: Mind, is_chosen: Bool) {
   // On a phone there's no room for the lamps, and the names take two rows.
   live drop = if plan == :narrow and Int(who) % 2 == 1 { 23.0 } else { 0.0 }
 
   <g
     id="plate-{who.name}"
+    class.chosen={is_chosen}
     class.crowded={plan == :narrow}
     transform="translate({x} {floor + 37.0 + @drop})"
     fill={looks.of(who).color}
   >
+    if is_chosen { <rect x="-34" y="-18" width="68" height="23" rx="11.5"/> }
     <text>{who.title}</text>
     if plan == :wide {
       for i in 0..swings_to_sleep {

@@ -3,6 +3,7 @@
   display: block;
   width: 100%;
   border-radius: 14px 14px 0 0;
+  cursor: ns-resize;
   touch-action: none;
   outline-offset: -2px;
   background:
@@ -15,3 +16,6 @@
 .pool { fill: #ffdf9e2e; }
 .apron { fill: #1b0f18; }
 .trim { fill: var(--brass); }
+
+.handle { fill: transparent; cursor: grab; }
+#stage:active { cursor: grabbing; }

@@ -28,7 +28,13 @@ pub view Stage(plan: Layout) {
     for who in Volunteer.all {
       state = theater.running.mind_of(who)
       <Sitter who={who} hanging={@hangings[who.knot]} state={state}/>
-      <Nameplate who={who} plan={plan} x={@hangings[who.knot].rest.x} state={state}/>
+      <Nameplate
+        who={who}
+        plan={plan}
+        x={@hangings[who.knot].rest.x}
+        state={state}
+        is_chosen={who == theater.chosen}
+      />
     }
     <Student hanging={@hangings[middle]} is_holding={theater.is_holding}/>
     <Rope plan={plan} hangings={@hangings}/>
@@ -38,6 +44,12 @@ pub view Stage(plan: Layout) {
       <PocketWatch id="watch-{who.name}" hanging={hanging} size={1.0} color={looks.of(who).color}/>
     }
     <PocketWatch id="watch-own" hanging={@hangings[middle]} size={1.45} color="#f0c767"/>
+    <rect
+      class="handle"
+      x={plan.width / 2.0 - plan.grip_margin()}
+      width={plan.grip_margin() * 2.0}
+      height={height}
+    />
   </svg>
 }
 

@@ -1,4 +1,7 @@
 // The page's state: the show that's running, and the ways to change it.
+import ./cast { Volunteer }
+import ./chain { Length, Rhythm }
+import ./cord { Knot, Tension }
 import ./hand { Grip }
 import ./prediction { predict }
 import ./show { Show }
@@ -10,6 +13,13 @@ const longest_frame = 0.25
 
 pub var running = Show()
 
+// This is who she's aiming for, and whose chain the controls change.
+pub var chosen = Volunteer.edith
+
+// The rhythm of her latest steady sway.
+pub var tempo: Rhythm = 80
+
+pub live chosen_length = @running.watch_of(@chosen).length
 pub live is_holding = @running.hand.grip is not :open
 
 // The trace changes less often than the show, so naming it saves analyzing it on every frame.
@@ -31,3 +41,16 @@ task keep_time {
 }
 
 pub fn set_grip(grip: Grip) { @running.set_grip(grip) }
+
+pub fn sway_steadily(rhythm: Rhythm) {
+  @tempo = rhythm
+  set_grip(:steady(rhythm))
+}
+
+pub fn choose(who: Volunteer) { @chosen = who }
+
+pub fn set_length(knot: Knot, length: Length) { @running.set_length(knot, length) }
+
+pub fn set_tension(tension: Tension) { @running.set_tension(tension) }
+
+pub fn wake() { @running.wake() }

@@ -1,0 +1,9 @@
+section { display: grid; gap: 0.55rem; align-content: start; accent-color: var(--gold); }
+.spread { display: flex; align-items: center; justify-content: space-between; gap: 0.5rem; }
+
+label { gap: 0.1rem; font-size: 0.85rem; }
+input { width: 100%; accent-color: inherit; }
+button.small { border-color: var(--rule); background: #ffffff10; }
+button.small:enabled:hover { background: #ffffff22; }
+select { width: 9rem; background-color: var(--night); font-weight: 600; }
+.reading { font-variant-numeric: tabular-nums; }

@@ -1,0 +1,116 @@
+// The controls beside the stage.
+import icons { Icon }
+import ./cast { Volunteer }
+import ./chain { longest, shortest }
+import ./cord { Knot, Tension, middle, tightest }
+import ./looks
+import ./theater
+
+pub view Controls() {
+  <Subject/>
+  <HerWatch/>
+  <TheCord/>
+}
+
+view Subject() {
+  live who = theater.chosen
+
+  <section style.accent-color={looks.of(@who).color}>
+    <div class="spread">
+      <h2>"Aim for"</h2>
+      <select
+        aria-label="Aim for"
+        style.color={looks.of(@who).color}
+        value={@who}
+        on.change={theater.choose(value)}
+      >
+        for choice in Volunteer.all { <option value={choice.name}>{choice.title}</option> }
+      </select>
+    </div>
+    <ChainSlider label="{@who.title}’s chain" knot={@who.knot}/>
+    <button class="primary" on.click={theater.sway_steadily(chain.rhythm(theater.chosen_length))}>
+      <Icon name={icons.play}/>"Sway at {@who.title}’s rhythm"
+    </button>
+  </section>
+}
+
+view HerWatch() {
+  live reading = if theater.running.hand.grip is :steady(rhythm) {
+    "{rhythm} swings a minute"
+  } else {
+    "off"
+  }
+
+  <section>
+    <div class="spread">
+      <h2>"The gold watch"</h2>
+      <button class="small" disabled={not theater.is_holding} on.click={theater.set_grip(:open)}>
+        <Icon name={icons.hand}/>"Let go"
+      </button>
+    </div>
+    <Setting label="Steady sway" reading={@reading}>
+      <input
+        type="range"
+        aria-label="Steady sway"
+        min="50"
+        max="160"
+        value={theater.tempo}
+        on.input={theater.sway_steadily(value)}
+      />
+    </Setting>
+    <ChainSlider label="Her own chain" knot={middle}/>
+  </section>
+}
+
+table describe(tension: Tension) -> Str {
+  0..=2 => "drooping: many answer"
+  3..=6 => "slack: a few answer"
+  else  => "taut: slow and choosy"
+}
+
+view TheCord() {
+  live tension = theater.running.cord.tension
+
+  <section>
+    <div class="spread">
+      <h2>"The cord"</h2>
+      <button class="small" on.click={theater.wake()}>
+        <Icon name={icons.bell_ring}/>"Wake everyone"
+      </button>
+    </div>
+    <Setting label="Tightness" reading={describe(@tension)}>
+      <input
+        type="range"
+        aria-label="Tightness"
+        min="0"
+        max={tightest}
+        value={@tension}
+        on.input={theater.set_tension(value)}
+      />
+    </Setting>
+  </section>
+}
+
+view ChainSlider(label: Str, knot: Knot) {
+  live length = theater.running.cord.watches[knot].length
+  live reading = "{@length} cm, prefers {chain.rhythm(@length)}"
+
+  <Setting label={label} reading={@reading}>
+    <input
+      type="range"
+      aria-label={label}
+      aria-valuetext={@reading}
+      min={shortest}
+      max={longest}
+      value={@length}
+      on.input={theater.set_length(knot, value)}
+    />
+  </Setting>
+}
+
+view Setting(label: Str, reading: Str, children: view()) {
+  <label>
+    <span class="spread">{label} <small class="reading">{reading}</small></span>
+    children()
+  </label>
+}

@@ -1,0 +1,73 @@
+import test_tabs { becomes_true, css, wait }
+import ./helpers { lean, numbers, open_page, readings, sleepers }
+
+with test_tabs
+
+test "swaying at the chosen volunteer's rhythm puts them to sleep" {
+  tab = open_page()
+  tab.type("Aim for", "Kiko")
+  tab.click("Sway at Kiko’s rhythm")
+  expect readings(tab)
+    == ["31 cm, prefers 107", "107 swings a minute", "41 cm, prefers 93", "slack: a few answer"]
+  wait(25s)
+  expect sleepers(tab) == [:kiko]
+}
+
+test "a shortened chain is drawn shorter, and answers a faster rhythm" {
+  tab = open_page()
+  tab.type("Edith’s chain", "20")
+  expect numbers(tab, "#watch-edith .links", "y2") == [62.0]
+  tab.type("Steady sway", "134")
+  wait(25s)
+  expect sleepers(tab) == [:edith, :felix]
+}
+
+test "changing other chains disturbs neither a count nor a sleeper" {
+  tab = open_page()
+  tab.click("Sway at Edith’s rhythm")
+  expect becomes_true(25s, () => tab.count(css("#plate-edith .lit")) == 5)
+  tab.type("Aim for", "Basil")
+  tab.type("Basil’s chain", "100")
+  tab.type("Her own chain", "40")
+  expect tab.count(css("#plate-edith .lit")) == 5
+
+  // Five more swings at 81 a minute take 3.7 seconds.
+  wait(4s)
+  tab.type("Basil’s chain", "18")
+  expect sleepers(tab) == [:edith]
+}
+
+test "a drooping cord catches a neighbor in length, and a taut one doesn't" {
+  tab = open_page()
+  tab.type("Tightness", "1")
+  tab.click("Sway at Edith’s rhythm")
+  wait(20s)
+  expect sleepers(tab) == [:ada, :edith]
+  tab.click("Wake everyone")
+  tab.type("Tightness", "10")
+  tab.click("Sway at Edith’s rhythm")
+  wait(20s)
+  expect sleepers(tab).is_empty()
+  wait(40s)
+  expect sleepers(tab) == [:edith]
+}
+
+test "waking everyone stills the watches, and keeps the chains" {
+  tab = open_page()
+  tab.type("Edith’s chain", "56")
+  tab.click("Sway at Edith’s rhythm")
+  wait(25s)
+  expect sleepers(tab) == [:edith]
+  tab.click("Wake everyone")
+  wait(2s)
+  expect sleepers(tab).is_empty() and lean(tab, "edith") == 0.0
+  expect readings(tab)[..2] == ["56 cm, prefers 80", "off"]
+}
+
+test "she can let go only while she's holding on" {
+  tab = open_page()
+  expect tab.is_disabled("Let go")
+  tab.type("Steady sway", "90")
+  tab.click("Let go")
+  expect tab.is_disabled("Let go") and readings(tab)[1] == "off"
+}
