@@ -13,6 +13,17 @@ header p { margin: 0; color: var(--dim); font: italic 1.1rem var(--font-heading)
 
 .theater, aside { border: 1px solid var(--rule); border-radius: 15px; background: var(--panel); }
 
+#caption {
+  display: grid;
+  place-items: center;
+  box-sizing: content-box;
+  margin: 0;
+  padding: 0.45rem 0.75rem;
+  border-bottom: 1px solid var(--brass);
+  font: 1.1rem / 1.3 var(--font-heading);
+  text-align: center;
+}
+
 aside {
   display: grid;
   grid-template-columns: repeat(auto-fit, minmax(15rem, 1fr));
@@ -25,4 +36,13 @@ aside {
   main { grid-template-columns: minmax(0, 1fr); padding-inline: 0.5rem; }
   h1 { font-size: 1.6rem; }
   header p { font-size: 0.95rem; }
+}
+
+/* A longer caption mustn't move the stage out from under a finger. */
+@media (max-width: 1199px) {
+  #caption { min-height: 2lh; font-size: 1rem; }
+}
+
+@media (max-width: 479px) {
+  #caption { min-height: 3lh; }
 }

@@ -1,10 +1,15 @@
 // The Hypnotist's Watches: sway one watch, and see which of a dozen others answers.
 import ./controls { Controls }
 import ./layout { Layout }
+import ./report
 import ./stage { Stage }
 import ./strip { Strip }
+import ./theater
 
 var plan = plan_for_window()
+
+live caption = report.headline(theater.nods)
+  else "Can you put {theater.chosen.title} to sleep? Drag the gold watch to and fro, in time with the ring."
 
 fn plan_for_window() -> Layout {
   if Window.size().0 < 700 { :narrow } else { :wide }
@@ -24,6 +29,7 @@ view Page() {
       <p>"Sway one watch, and see which of the others answers."</p>
     </header>
     <div class="theater">
+      <p id="caption" role="status">{@caption}</p>
       <Stage plan={@plan}/>
       <Strip plan={@plan}/>
     </div>

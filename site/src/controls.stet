@@ -4,12 +4,14 @@ import ./cast { Volunteer }
 import ./chain { longest, shortest }
 import ./cord { Knot, Tension, middle, tightest }
 import ./looks
+import ./report
 import ./theater
 
 pub view Controls() {
   <Subject/>
   <HerWatch/>
   <TheCord/>
+  <Sleepers/>
 }
 
 view Subject() {
@@ -72,12 +74,7 @@ view TheCord() {
   live tension = theater.running.cord.tension
 
   <section>
-    <div class="spread">
-      <h2>"The cord"</h2>
-      <button class="small" on.click={theater.wake()}>
-        <Icon name={icons.bell_ring}/>"Wake everyone"
-      </button>
-    </div>
+    <h2>"The cord"</h2>
     <Setting label="Tightness" reading={describe(@tension)}>
       <input
         type="range"
@@ -88,6 +85,18 @@ view TheCord() {
         on.input={theater.set_tension(value)}
       />
     </Setting>
+  </section>
+}
+
+view Sleepers() {
+  <section>
+    <div class="spread">
+      <h2 id="tally">"{theater.nods.size} of {Volunteer.all.size} asleep"</h2>
+      <button class="small" on.click={theater.wake()}>
+        <Icon name={icons.bell_ring}/>"Wake everyone"
+      </button>
+    </div>
+    <small id="sleepers">"So far: {report.names(theater.nods.map(nod => nod.who))}."</small>
   </section>
 }
 

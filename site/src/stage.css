@@ -2,7 +2,6 @@
 #stage {
   display: block;
   width: 100%;
-  border-radius: 14px 14px 0 0;
   cursor: ns-resize;
   touch-action: none;
   outline-offset: -2px;

@@ -2,6 +2,7 @@
 import ./cast { Volunteer }
 import ./cord { middle }
 import ./gestures
+import ./guide { Guide }
 import ./layout { Layout, floor, height }
 import ./looks
 import ./nameplates { Nameplate }
@@ -43,6 +44,7 @@ pub view Stage(plan: Layout) {
       <WideMarks pivot={hanging.pivot} drop={hanging.drop}/>
       <PocketWatch id="watch-{who.name}" hanging={hanging} size={1.0} color={looks.of(who).color}/>
     }
+    <Guide own={@hangings[middle]}/>
     <PocketWatch id="watch-own" hanging={@hangings[middle]} size={1.45} color="#f0c767"/>
     <rect
       class="handle"

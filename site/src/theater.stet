@@ -4,6 +4,7 @@ import ./chain { Length, Rhythm }
 import ./cord { Knot, Tension }
 import ./hand { Grip }
 import ./prediction { predict }
+import ./report { Nod }
 import ./show { Show }
 import ./spectrum { analyze }
 import ./watch { tick }
@@ -18,6 +19,11 @@ pub var chosen = Volunteer.edith
 
 // The rhythm of her latest steady sway.
 pub var tempo: Rhythm = 80
+
+pub var nods: List<Nod> = []
+
+// How far the guiding ring has got through its cycle, in radians.
+pub var guide_phase = 0.0
 
 pub live chosen_length = @running.watch_of(@chosen).length
 pub live is_holding = @running.hand.grip is not :open
@@ -35,7 +41,17 @@ task keep_time {
     last_frame = now
     while owed >= tick {
       owed -= tick
-      @running.step()
+      step()
+    }
+  }
+}
+
+fn step() {
+  @running.step()
+  @guide_phase += chain.pace(@chosen_length) * tick
+  for who in Volunteer.all {
+    if @running.mind_of(who).is_asleep() and not @nods.any(nod => nod.who == who) {
+      @nods.push(Nod { who, aim: @chosen })
     }
   }
 }
@@ -53,4 +69,7 @@ pub fn set_length(knot: Knot, length: Length) { @running.set_length(knot, length
 
 pub fn set_tension(tension: Tension) { @running.set_tension(tension) }
 
-pub fn wake() { @running.wake() }
+pub fn wake() {
+  @running.wake()
+  @nods = []
+}

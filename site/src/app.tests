@@ -1,0 +1,42 @@
+import test_tabs { css, wait }
+import ./helpers { numbers, open_page, sway }
+
+with test_tabs
+
+const invitation =
+  "Can you put Edith to sleep? Drag the gold watch to and fro, in time with the ring."
+
+test "swaying a little fast puts the wrong person to sleep, and the page says so" {
+  tab = open_page()
+  expect tab.texts(css("#caption")) == [invitation]
+  sway(tab, 87, 25)
+  expect tab.texts(css("#caption")) == ["Oops! Leon nodded off, and she was aiming for Edith."]
+
+  // Aiming for him afterward doesn't make it a success.
+  tab.type("Aim for", "Leon")
+  expect tab.has_text(css("#caption"), "Oops!")
+
+  tab.type("Aim for", "Edith")
+  tab.click("Sway at Edith’s rhythm")
+  wait(30s)
+  expect tab.texts(css("#caption")) == ["Edith nodded off, as she meant. But so did Leon."]
+  expect tab.texts(css("#tally, #sleepers")) == ["2 of 12 asleep", "So far: Leon and Edith."]
+
+  tab.click("Wake everyone")
+  expect tab.texts(css("#caption")) == [invitation]
+  expect tab.texts(css("#tally, #sleepers")) == ["0 of 12 asleep", "So far: nobody."]
+}
+
+test "the ring keeps the chosen volunteer's rhythm" {
+  tab = open_page()
+  tab.type("Edith’s chain", "25")
+  var swings = 0, was_left = numbers(tab, "#guide", "transform")[0] < 600.0
+  for _ in 0..102 {
+    wait(100ms)
+    is_left = numbers(tab, "#guide", "transform")[0] < 600.0
+    if is_left != was_left { swings += 1 }
+    was_left = is_left
+  }
+
+  expect swings == 20
+}
