@@ -1,5 +1,6 @@
 // The Hypnotist's Watches: sway one watch, and see which of a dozen others answers.
 import ./controls { Controls }
+import ./history { History }
 import ./layout { Layout }
 import ./report
 import ./stage { Stage }
@@ -35,6 +36,7 @@ view Page() {
     </div>
     <aside>
       <Controls/>
+      <History/>
     </aside>
   </main>
 }

@@ -22,7 +22,7 @@ pub data Cord { watches: [Watch; knots], tension: Tension }
 // The share of one watch's pull that the cord passes on. A slack cord gives more.
 pub fn give(tension: Tension) -> F64 { 0.11 * F64(0.78).powi(tension) }
 
-fn weight(knot: Knot) -> F64 {
+pub fn weight(knot: Knot) -> F64 {
   if knot == middle { 1.0 } else { light_weight }
 }
 

@@ -2,6 +2,7 @@ polyline, line, .hands { fill: none; stroke-linecap: round; stroke-linejoin: rou
 
 .rope { stroke: #c79f66; stroke-width: 5; }
 .twist { stroke: #7d5a30; stroke-width: 5; stroke-dasharray: 1.5 6; stroke-linecap: butt; }
+.sparks { stroke: #fff6d0; stroke-width: 8; stroke-dasharray: 0.1 19.9; }
 .knot { fill: var(--gold); stroke: #6b4a1c; stroke-width: 1.5; }
 
 .thread { stroke: var(--brass); }

@@ -1,6 +1,9 @@
 // Drawings of the cord and the watches.
+import ./flow { Current }
 import ./layout { Hanging, Layout, Point, cord_top, units_a_centimeter }
 import ./mind { wide_swing }
+
+const spark_speed = 70.0
 
 pub view Rope(plan: Layout, hangings: [Hanging]) {
   live knots = hangings.map(hanging => hanging.pivot.text()).join(" ")
@@ -8,6 +11,19 @@ pub view Rope(plan: Layout, hangings: [Hanging]) {
 
   <polyline class="rope" points={@points}/>
   <polyline class="twist" points={@points}/>
+}
+
+// Sparks run along each stretch of the cord, in the direction that motion is passing through it.
+pub view Sparks(hangings: [Hanging], currents: [Current]) {
+  for stretch, current in currents key stretch {
+    <polyline
+      id="sparks-{stretch}"
+      class="sparks"
+      points="{hangings[stretch].pivot.text()} {hangings[stretch + 1].pivot.text()}"
+      opacity={min(current.strength().abs() * 2.0, 1.0).to_fixed(2)}
+      stroke-dashoffset={(-current.travel * spark_speed).to_fixed(1)}
+    />
+  }
 }
 
 // It's drawn hanging straight down from the origin, and then turned.

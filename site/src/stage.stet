@@ -7,7 +7,7 @@ import ./layout { Layout, floor, height }
 import ./looks
 import ./nameplates { Nameplate }
 import ./people { Sitter, Student }
-import ./rigging { PocketWatch, Rope, WideMarks }
+import ./rigging { PocketWatch, Rope, Sparks, WideMarks }
 import ./theater
 
 pub view Stage(plan: Layout) {
@@ -39,6 +39,7 @@ pub view Stage(plan: Layout) {
     }
     <Student hanging={@hangings[middle]} is_holding={theater.is_holding}/>
     <Rope plan={plan} hangings={@hangings}/>
+    <Sparks hangings={@hangings} currents={theater.motion.currents}/>
     for who in Volunteer.all {
       hanging = @hangings[who.knot]
       <WideMarks pivot={hanging.pivot} drop={hanging.drop}/>

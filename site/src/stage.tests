@@ -1,5 +1,5 @@
 import test_tabs { css, wait }
-import ./helpers { open_page, sway }
+import ./helpers { numbers, open_page, sway }
 
 with test_tabs
 
@@ -28,4 +28,17 @@ test "a rhythm that suits no chain lights no lamps" {
   tab = open_page()
   sway(tab, 200, 20)
   expect tab.count(css(".lamp")) == 120 and tab.count(css(".lit")) == 0
+}
+
+// A dash offset that grows carries the sparks to the left. Nobody beyond these two has a chain of
+// nearly their length, which would draw some sparks of its own.
+test "sparks run from the student toward the watch that's gaining, and no farther" {
+  (name, between, beyond, direction) = each(("Dev", 4, 0, 1.0), ("Hugo", 7, 10, -1.0))
+  tab = open_page()
+  tab.type("Aim for", name)
+  tab.click("Sway at {name}’s rhythm")
+  wait(15s)
+  expect numbers(tab, "#sparks-{between}", "stroke-dashoffset")[0] * direction > 100.0
+  expect numbers(tab, "#sparks-{between}", "opacity") == [1.0]
+  expect numbers(tab, "#sparks-{beyond}", "opacity")[0] < 0.3
 }

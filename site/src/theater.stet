@@ -2,6 +2,7 @@
 import ./cast { Volunteer }
 import ./chain { Length, Rhythm }
 import ./cord { Knot, Tension }
+import ./flow { Flow }
 import ./hand { Grip }
 import ./prediction { predict }
 import ./report { Nod }
@@ -13,6 +14,7 @@ import ./watch { tick }
 const longest_frame = 0.25
 
 pub var running = Show()
+pub var motion = Flow {}
 
 // This is who she's aiming for, and whose chain the controls change.
 pub var chosen = Volunteer.edith
@@ -48,6 +50,7 @@ task keep_time {
 
 fn step() {
   @running.step()
+  @motion.observe(@running.cord)
   @guide_phase += chain.pace(@chosen_length) * tick
   for who in Volunteer.all {
     if @running.mind_of(who).is_asleep() and not @nods.any(nod => nod.who == who) {
@@ -71,5 +74,6 @@ pub fn set_tension(tension: Tension) { @running.set_tension(tension) }
 
 pub fn wake() {
   @running.wake()
+  @motion = Flow {}
   @nods = []
 }
