@@ -1,5 +1,6 @@
 // The Hypnotist's Watches: sway one watch, and see which of a dozen others answers.
-import ./controls { Controls }
+import ./controls { Controls, Experiments }
+import ./experiments
 import ./history { History }
 import ./layout { Layout }
 import ./report
@@ -9,8 +10,12 @@ import ./theater
 
 var plan = plan_for_window()
 
-live caption = report.headline(theater.nods)
-  else "Can you put {theater.chosen.title} to sleep? Drag the gold watch to and fro, in time with the ring."
+live invitation = "Can you put {theater.chosen.title} to sleep? Drag the gold watch to and fro, in time with the ring."
+
+live caption = match theater.experiment {
+  some(experiment) => experiments.caption(experiment)
+  none => report.headline(theater.nods) else @invitation
+}
 
 fn plan_for_window() -> Layout {
   if Window.size().0 < 700 { :narrow } else { :wide }
@@ -27,7 +32,8 @@ view Page() {
   <main>
     <header>
       <h1>"The Hypnotist’s Watches"</h1>
-      <p>"Sway one watch, and see which of the others answers."</p>
+      <p>"Sway one watch, and see who nods off."</p>
+      <Experiments/>
     </header>
     <div class="theater">
       <p id="caption" role="status">{@caption}</p>

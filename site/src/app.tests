@@ -3,12 +3,12 @@ import ./helpers { numbers, open_page, sway }
 
 with test_tabs
 
-const invitation =
+const first_caption =
   "Can you put Edith to sleep? Drag the gold watch to and fro, in time with the ring."
 
 test "swaying a little fast puts the wrong person to sleep, and the page says so" {
   tab = open_page()
-  expect tab.texts(css("#caption")) == [invitation]
+  expect tab.texts(css("#caption")) == [first_caption]
   sway(tab, 87, 25)
   expect tab.texts(css("#caption")) == ["Oops! Leon nodded off, and she was aiming for Edith."]
 
@@ -23,7 +23,7 @@ test "swaying a little fast puts the wrong person to sleep, and the page says so
   expect tab.texts(css("#tally, #sleepers")) == ["2 of 12 asleep", "So far: Leon and Edith."]
 
   tab.click("Wake everyone")
-  expect tab.texts(css("#caption")) == [invitation]
+  expect tab.texts(css("#caption")) == [first_caption]
   expect tab.texts(css("#tally, #sleepers")) == ["0 of 12 asleep", "So far: nobody."]
 }
 

@@ -3,6 +3,7 @@ import icons { Icon }
 import ./cast { Volunteer }
 import ./chain { longest, shortest }
 import ./cord { Knot, Tension, middle, tightest }
+import ./experiments { Experiment }
 import ./looks
 import ./report
 import ./theater
@@ -12,6 +13,24 @@ pub view Controls() {
   <HerWatch/>
   <TheCord/>
   <Sleepers/>
+}
+
+pub view Experiments() {
+  <div class="experiments" role="group" aria-label="Experiments">
+    <small>"Try"</small>
+    for experiment in Experiment.all {
+      <button
+        class="small"
+        aria-pressed={theater.experiment == experiment}
+        on.click={theater.begin(experiment)}
+      >
+        {experiment.title}
+      </button>
+    }
+    <button class="small ghost" on.click={theater.start_over()}>
+      <Icon name={icons.rotate_ccw}/>"Start over"
+    </button>
+  </div>
 }
 
 view Subject() {
@@ -30,17 +49,20 @@ view Subject() {
       </select>
     </div>
     <ChainSlider label="{@who.title}’s chain" knot={@who.knot}/>
-    <button class="primary" on.click={theater.sway_steadily(chain.rhythm(theater.chosen_length))}>
+    <button
+      class="primary"
+      on.click={theater.set_grip(:steady(chain.rhythm(theater.chosen_length)))}
+    >
       <Icon name={icons.play}/>"Sway at {@who.title}’s rhythm"
     </button>
   </section>
 }
 
 view HerWatch() {
-  live reading = if theater.running.hand.grip is :steady(rhythm) {
-    "{rhythm} swings a minute"
-  } else {
-    "off"
+  live reading = match theater.running.hand.grip {
+    :steady(rhythm) => "{rhythm} swings a minute"
+    :mixed(stronger, weaker) => "{stronger} and {weaker} at once"
+    :open | :led(_) => "off"
   }
 
   <section>
@@ -57,7 +79,7 @@ view HerWatch() {
         min="50"
         max="160"
         value={theater.tempo}
-        on.input={theater.sway_steadily(value)}
+        on.input={theater.set_grip(:steady(value))}
       />
     </Setting>
     <ChainSlider label="Her own chain" knot={middle}/>

@@ -2,6 +2,7 @@
 import ./cast { Volunteer }
 import ./chain { Length, Rhythm }
 import ./cord { Knot, Tension }
+import ./experiments { Experiment }
 import ./flow { Flow }
 import ./hand { Grip }
 import ./prediction { predict }
@@ -13,14 +14,19 @@ import ./watch { tick }
 // A hidden tab gets no frames, so a longer gap than this many seconds counts as a pause.
 const longest_frame = 0.25
 
+const first_choice = Volunteer.edith
+
 pub var running = Show()
 pub var motion = Flow {}
 
 // This is who she's aiming for, and whose chain the controls change.
-pub var chosen = Volunteer.edith
+pub var chosen = first_choice
 
 // The rhythm of her latest steady sway.
 pub var tempo: Rhythm = 80
+
+// An experiment lasts until she changes something, since its caption may then be untrue.
+pub var experiment: Experiment? = none
 
 pub var nods: List<Nod> = []
 
@@ -54,26 +60,46 @@ fn step() {
   @guide_phase += chain.pace(@chosen_length) * tick
   for who in Volunteer.all {
     if @running.mind_of(who).is_asleep() and not @nods.any(nod => nod.who == who) {
-      @nods.push(Nod { who, aim: @chosen })
+      @nods.push(Nod { who, aim: if @experiment is none { @chosen } else { who } })
     }
   }
 }
 
-pub fn set_grip(grip: Grip) { @running.set_grip(grip) }
-
-pub fn sway_steadily(rhythm: Rhythm) {
-  @tempo = rhythm
-  set_grip(:steady(rhythm))
-}
-
 pub fn choose(who: Volunteer) { @chosen = who }
 
-pub fn set_length(knot: Knot, length: Length) { @running.set_length(knot, length) }
+pub fn set_grip(grip: Grip) {
+  if grip is :steady(rhythm) { @tempo = rhythm }
+  @running.set_grip(grip)
+  @experiment = none
+}
 
-pub fn set_tension(tension: Tension) { @running.set_tension(tension) }
+pub fn set_length(knot: Knot, length: Length) {
+  if length != @running.cord.watches[knot].length { @experiment = none }
+  @running.set_length(knot, length)
+}
+
+pub fn set_tension(tension: Tension) {
+  @running.set_tension(tension)
+  @experiment = none
+}
 
 pub fn wake() {
   @running.wake()
   @motion = Flow {}
   @nods = []
+  @experiment = none
+}
+
+pub fn start_over() {
+  wake()
+  @running = Show()
+  @chosen = first_choice
+}
+
+pub fn begin(next: Experiment) {
+  wake()
+  @running = experiments.set_up(next)
+  if @running.hand.grip is :steady(rhythm) { @tempo = rhythm }
+  @chosen = next.subject
+  @experiment = next
 }

@@ -1,0 +1,48 @@
+import test_tabs { becomes_true, css, wait }
+import ./helpers { open_page, readings, sleepers, widest_lean }
+
+with test_tabs
+
+test "Iris's watch takes her motion, and hands it back" {
+  tab = open_page()
+  tab.click("Back and forth")
+  expect tab.is_disabled("Let go")
+  expect widest_lean(tab, "own") > 30.0
+  wait(9s)
+  expect widest_lean(tab, "own") < 8.0 and widest_lean(tab, "iris") > 30.0
+  wait(10s)
+  expect widest_lean(tab, "iris") < 10.0 and widest_lean(tab, "own") > 22.0
+}
+
+test "two rhythms put two people to sleep, and the stronger one is predicted" {
+  tab = open_page()
+  tab.click("Two rhythms")
+  wait(40s)
+  expect tab.texts(css(".peak")) == ["70", "125"]
+  expect tab.texts(css("#prediction strong")) == ["Hugo"]
+  expect sleepers(tab) == [:greta, :hugo]
+}
+
+test "with every chain alike, nobody is safe" {
+  tab = open_page()
+  tab.click("All alike")
+  expect becomes_true(30s, () => tab.texts(css("#tally")) == ["12 of 12 asleep"])
+}
+
+test "an experiment's caption goes once she interferes" {
+  tab = open_page()
+  tab.click("All alike")
+  expect tab.has_text(css("#caption"), "Twelve equal chains")
+  tab.type("Dev’s chain", "80")
+  expect tab.has_text(css("#caption"), "Can you put Dev to sleep?")
+}
+
+test "starting over puts back the chains and the cord" {
+  tab = open_page()
+  at_first = readings(tab)
+  tab.click("Back and forth")
+  wait(15s)
+  expect sleepers(tab) == [:iris] and readings(tab) != at_first
+  tab.click("Start over")
+  expect sleepers(tab).is_empty() and readings(tab) == at_first
+}
