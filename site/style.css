@@ -19,3 +19,8 @@ svg { user-select: none; -webkit-user-select: none; }
 
 h2 { margin: 0; font: 500 1.05rem var(--font-heading); letter-spacing: 0; }
 small { color: var(--dim); font: 0.78rem / 1.35 var(--font-sans); }
+
+/* A control that takes the focus mustn't end up under a phone's sticky stage. */
+@media (max-width: 479px) and (min-height: 640px) {
+  html { scroll-padding-top: 86vw; }
+}

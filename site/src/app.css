@@ -2,7 +2,9 @@ main {
   display: grid;
   grid-template-columns: minmax(0, 1fr) 18.5rem;
   gap: 0.75rem 1rem;
-  max-width: clamp(70rem, 162vh, 110rem);
+
+  /* This is as wide as it can be while the stage and the strip both fit in the window. */
+  max-width: clamp(73rem, 148vh + 6rem, 100rem);
   margin: 0 auto;
   padding: 0.75rem 1.25rem 3rem;
 }
@@ -13,6 +15,8 @@ header p { margin: 0; color: var(--dim); font: italic 1.1rem var(--font-heading)
 
 .theater, aside { border: 1px solid var(--rule); border-radius: 15px; background: var(--panel); }
 
+.theater { container-type: inline-size; }
+
 #caption {
   display: grid;
   place-items: center;
@@ -20,7 +24,7 @@ header p { margin: 0; color: var(--dim); font: italic 1.1rem var(--font-heading)
   margin: 0;
   padding: 0.45rem 0.75rem;
   border-bottom: 1px solid var(--brass);
-  font: 1.1rem / 1.3 var(--font-heading);
+  font: min(1.1rem, 2.05cqw) / 1.3 var(--font-heading);
   text-align: center;
 }
 
@@ -44,5 +48,9 @@ aside {
 }
 
 @media (max-width: 479px) {
-  #caption { min-height: 3lh; }
+  #caption { min-height: 3lh; padding-inline: 0; }
+
+  /* The stage can stick only within its parent's box, so that has to be the whole page. */
+  main { display: block; }
+  .theater { display: contents; }
 }

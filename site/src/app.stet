@@ -1,6 +1,7 @@
 // The Hypnotist's Watches: sway one watch, and see which of a dozen others answers.
 import ./controls { Controls, Experiments }
 import ./experiments
+import ./explanation { Explanation }
 import ./history { History }
 import ./layout { Layout }
 import ./report
@@ -44,5 +45,6 @@ view Page() {
       <Controls/>
       <History/>
     </aside>
+    <Explanation/>
   </main>
 }

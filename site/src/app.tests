@@ -1,5 +1,5 @@
 import test_tabs { css, wait }
-import ./helpers { numbers, open_page, sway }
+import ./helpers { lean, numbers, open_page, sway }
 
 with test_tabs
 
@@ -39,4 +39,31 @@ test "the ring keeps the chosen volunteer's rhythm" {
   }
 
   expect swings == 20
+}
+
+test "a hidden tab pauses the show" {
+  tab = open_page()
+  tab.click("Sway at Edith’s rhythm")
+  tab.hide()
+  wait(10m)
+  tab.show()
+  wait(1s)
+  expect tab.texts(css("#tally")) == ["0 of 12 asleep"]
+  wait(25s)
+  expect tab.texts(css("#tally")) == ["1 of 12 asleep"]
+}
+
+test "the page fits a phone, where a finger sways the watch" {
+  tab = open_page()
+  tab.resize(360, 740)
+  expect not tab.overflows_horizontally(css("html"))
+  tab.finger_down(css("#stage"), 370.0, 190.0)
+  tab.finger_move(css("#stage"), 401.0, 190.0)
+  wait(1s)
+  expect lean(tab, "own").is_near(14.0, 1.0)
+}
+
+test "no run of clicks and keys makes the page panic" {
+  set_time_limit(2m)
+  open_page().run_random_steps(25)
 }

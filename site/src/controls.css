@@ -7,6 +7,7 @@ button.small { border-color: var(--rule); background: #ffffff10; }
 button.small:enabled:hover { background: #ffffff22; }
 select { width: 9rem; background-color: var(--night); font-weight: 600; }
 .reading { font-variant-numeric: tabular-nums; }
+#sleepers { min-height: 2lh; }
 
 .experiments { display: flex; flex-wrap: wrap; align-items: center; gap: 0.35rem; margin-left: auto; }
 button.small[aria-pressed="true"] { border-color: var(--gold); color: var(--gold); }

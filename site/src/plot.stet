@@ -31,6 +31,23 @@ pub fn line(values: [F64], width: F64, scale: F64) -> Text {
     .join(" ")
 }
 
+// Puts each label in the first row where it's at least `gap` from the others.
+pub fn rows(places: [F64], gap: F64) -> List<Int> {
+  var rows = List<Int>()
+  for i, place in places {
+    var taken = Set<Int>(), row = 0
+    for earlier in 0..i {
+      if (places[earlier] - place).abs() < gap { taken.add(rows[earlier]) }
+    }
+
+    while taken.has(row) { row += 1 }
+    rows.push(row)
+  }
+
+  rows
+}
+
+expect rows([0.0, 20.0, 8.0, 12.0, 50.0], 10.0) == [0, 0, 1, 2, 0]
 expect line([0.0, 2.0, -1.0], 10.0, 3.0) == "0.0 0.0 5.0 -6.0 10.0 3.0"
 expect along_strip(30.0) == 0.0 and along_strip(600.0) == 1.0
 

@@ -18,3 +18,8 @@
 
 .handle { fill: transparent; cursor: grab; }
 #stage:active { cursor: grabbing; }
+
+/* On a phone the controls are far below, so the stage stays in view while they're used. */
+@media (max-width: 479px) and (min-height: 640px) {
+  #stage { position: sticky; top: 0; z-index: 1; box-shadow: 0 4px 12px #0008; }
+}

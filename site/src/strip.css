@@ -32,7 +32,8 @@ polyline { fill: none; stroke: currentColor; stroke-width: 1.6; stroke-linejoin:
 @media (max-width: 699px) {
   section { grid-template-columns: minmax(0, 1fr); }
   small { display: block; }
+  .movement { order: 1; }
 
   /* The sentence changes as she sways, and mustn't move the controls under it. */
-  p { min-height: 3lh; }
+  p { order: -1; min-height: 3lh; align-content: center; }
 }

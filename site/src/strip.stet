@@ -21,13 +21,13 @@ pub view Strip(plan: Layout) {
   live main_peaks: List<Wave> = @peaks[..min(@peaks.size, 2)]
 
   <section aria-label="The rhythms in her hand">
-    <div>
-      <h2>"Her hand’s last {recent_seconds} seconds…"</h2>
+    <div class="movement">
+      <h2>"Her hand’s last {recent_seconds} seconds"</h2>
       <Movement peaks={@main_peaks} width={if plan == :wide { 240.0 } else { 370.0 }}/>
     </div>
     <div>
       <h2>
-        "…and the rhythms in them " <small>"in swings a minute, with a pin for each chain"</small>
+        "The rhythms in her hand " <small>"in swings a minute, with a pin for each chain"</small>
       </h2>
       <Rhythms peaks={@main_peaks} width={if plan == :wide { 640.0 } else { 370.0 }}/>
     </div>
@@ -47,6 +47,7 @@ view Verdict(predicted: Prediction) {
 
   "Predicted sleeper: "
   <strong style.color={looks.of(@who).color}>{@who.title}</strong>
+  if (predicted.rhythm - @own).abs() > @own / 10 { " (a long shot)" }
   ". The strongest rhythm is {predicted.rhythm}, and the nearest chain prefers {@own}."
 }
 
@@ -83,7 +84,7 @@ view Rhythms(peaks: [Wave], width: F64) {
   >
     <Axis width={width}/>
     <polygon class="strengths" points={outline(theater.rhythms, width, @scale)}/>
-    for who in Volunteer.all { <Pin who={who} width={width}/> }
+    <Pins width={width}/>
     for rank, wave in peaks key rank {
       top = Point { x: along_strip(F64(wave.rhythm)) * width, y: baseline - wave.width * @scale }
       <g class="peak rank-{rank}" transform="translate({top.text()})">
@@ -122,24 +123,29 @@ view Axis(width: F64) {
   }
 }
 
-// A pin steps down for each earlier one that it would cover.
-view Pin(who: Volunteer, width: F64) {
-  live x = pin_x(who, width)
-  live covered = Volunteer.all[..Int(who)].count(other => (pin_x(other, width) - @x).abs() < 14.0)
-  live y = 12.0 + F64(min(@covered, 6)) * 16.0
+// Pins that would cover each other are stacked, and a tall stack is squeezed to fit.
+view Pins(width: F64) {
+  live places = Volunteer.all.map(who => {
+    along_strip(chain.swings_a_minute(theater.running.watch_of(who).length)) * width
+  })
 
+  live rows = plot.rows(@places, 16.0)
+  live row_height = min(17.0, 100.0 / F64(max(@rows.max() else 0, 1)))
+
+  for seat, who in Volunteer.all key seat {
+    <Pin who={who} x={@places[seat]} y={12.0 + F64(@rows[seat]) * @row_height}/>
+  }
+}
+
+view Pin(who: Volunteer, x: F64, y: F64) {
   <g
     id="pin-{who.name}"
     class="pin"
     class.predicted={theater.predicted?.sleeper == who}
     style.color={looks.of(who).color}
   >
-    <path d="M {@x} {@y} V {baseline}"/>
-    <circle cx={@x} cy={@y} r="8.5"/>
-    <text x={@x} y={@y + 4.0}>{who.title.first_bytes(1)}</text>
+    <path d="M {x} {y} V {baseline}"/>
+    <circle cx={x} cy={y} r="8.5"/>
+    <text x={x} y={y + 4.0}>{who.title.first_bytes(1)}</text>
   </g>
-}
-
-fn pin_x(who: Volunteer, width: F64) -> F64 {
-  along_strip(chain.swings_a_minute(theater.running.watch_of(who).length)) * width
 }

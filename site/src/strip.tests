@@ -41,3 +41,20 @@ test "the trace shows the newest movement at its right end" {
   points = numbers(tab, ".trace", "points")
   expect points[1] == 0.0 and points.last() == -18.9
 }
+
+test "a rhythm that's far from every chain is called a long shot" {
+  tab = open_page()
+  sway(tab, 200, 10)
+  expect tab.has_text(css("#prediction"), "Felix (a long shot). The strongest rhythm is 200,")
+}
+
+test "a changed chain moves its pin, and can take over the prediction" {
+  tab = open_page()
+  tab.type("Steady sway", "93")
+  wait(9s)
+  expect tab.texts(css("#prediction strong")) == ["Iris"]
+  tab.type("Edith’s chain", "41")
+  expect tab.texts(css("#prediction strong")) == ["Edith"]
+  expect numbers(tab, "#pin-edith circle", "cx") == numbers(tab, "#pin-iris circle", "cx")
+  expect numbers(tab, "#pin-edith circle", "cy") != numbers(tab, "#pin-iris circle", "cy")
+}

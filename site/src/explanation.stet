@@ -1,0 +1,32 @@
+// The words at the foot of the page.
+import ./hand { recent_seconds }
+import ./mind { swings_to_sleep }
+
+pub view Explanation() {
+  <footer>
+    <section>
+      <h2>"Why does one watch answer?"</h2>
+      <p>
+        "Every sway gives the cord a small tug, and all twelve watches feel it. For most of them the "
+        "tugs come at the wrong moments, and cancel out. For a chain that shares the rhythm, they add "
+        "up, like pushes on a swing. That’s resonance. The sparks show which way the motion is going."
+      </p>
+    </section>
+    <section>
+      <h2>"Who nods off?"</h2>
+      <p>
+        "A swing is wide if it passes the marks beside the watch. It takes {swings_to_sleep} in a row, "
+        "and a narrow one starts the count again. The strip knows only the last {recent_seconds} "
+        "seconds, while a watch remembers for much longer, so the prediction can be wrong."
+      </p>
+    </section>
+    <section>
+      <h2>"What else can I do?"</h2>
+      <p>
+        "Press a volunteer to aim for them, and drag them up or down to change their chain. If the wrong "
+        "people keep dropping off, sway more gently or tighten the cord. With the stage focused, "
+        <kbd>"←"</kbd>" and "<kbd>"→"</kbd>" sway the watch, and "<kbd>"Space"</kbd>" lets go."
+      </p>
+    </section>
+  </footer>
+}
