@@ -37,6 +37,12 @@ pub fn Mind.following(self, offset: F64) -> Mind {
     result.streak == @streak
   }
 
+  // Each swing is measured afresh, so a narrow one can't borrow the width of the one before.
+  claim identical(
+    result.farthest,
+    if @sees_swing_end(offset) or offset.abs() > @farthest.abs() { offset } else { @farthest },
+  )
+
   // Nobody drops off early, or on a narrow swing.
   claim if result.is_asleep() and not @is_asleep() {
     @streak == swings_to_sleep - 1 and @farthest.abs() >= wide_swing
