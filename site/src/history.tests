@@ -17,4 +17,6 @@ test "the chart gives the width of the swings that are on the stage" {
   // The hand aims for 14 cm, and its lag at this rhythm takes 2% off.
   expect charted(tab, "own").is_near(13.7, 0.05)
   expect charted(tab, "felix") < 1.0
+  tab.click("Wake everyone")
+  expect charted(tab, "edith") == 0.0
 }

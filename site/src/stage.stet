@@ -42,7 +42,7 @@ pub view Stage(plan: Layout) {
     <Sparks hangings={@hangings} currents={theater.motion.currents}/>
     for who in Volunteer.all {
       hanging = @hangings[who.knot]
-      <WideMarks pivot={hanging.pivot} drop={hanging.drop}/>
+      <g id="marks-{who.name}"><WideMarks pivot={hanging.pivot} drop={hanging.drop}/></g>
       <PocketWatch id="watch-{who.name}" hanging={hanging} size={1.0} color={looks.of(who).color}/>
     }
     <Guide own={@hangings[middle]}/>

@@ -42,3 +42,16 @@ test "sparks run from the student toward the watch that's gaining, and no farthe
   expect numbers(tab, "#sparks-{between}", "opacity") == [1.0]
   expect numbers(tab, "#sparks-{beyond}", "opacity")[0] < 0.3
 }
+
+// On Dev's 36 cm chain, 9 cm is a quarter of a radian.
+test "the marks stand where a swing becomes wide" {
+  tab = open_page()
+  expect numbers(tab, "#marks-dev .mark:last-child", "transform")[2].is_near(14.32, 0.01)
+}
+
+test "a tighter cord sags less" {
+  tab = open_page()
+  slack = numbers(tab, "#watch-own", "transform")[1]
+  tab.type("Tightness", "10")
+  expect numbers(tab, "#watch-own", "transform")[1] < slack
+}

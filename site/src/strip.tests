@@ -58,3 +58,16 @@ test "a changed chain moves its pin, and can take over the prediction" {
   expect numbers(tab, "#pin-edith circle", "cx") == numbers(tab, "#pin-iris circle", "cx")
   expect numbers(tab, "#pin-edith circle", "cy") != numbers(tab, "#pin-iris circle", "cy")
 }
+
+// The trace is drawn at 1.35 units a centimeter, and the waves at 0.8.
+test "the two waves that are drawn add up to the trace above them" {
+  tab = open_page()
+  tab.click("Two rhythms")
+  wait(10s)
+  whole = numbers(tab, ".trace", "points")
+  first = numbers(tab, ".wave.rank-0 polyline", "points")
+  second = numbers(tab, ".wave.rank-1 polyline", "points")
+  for i in 1..320 by 2 {
+    expect ((first[i] + second[i]) / 0.8).is_near(whole[i] / 1.35, 0.5)
+  }
+}

@@ -1,0 +1,7 @@
+test "a press on a watch is for that watch, even when it has swung over a neighbor" {
+  var cord = Cord { watches: [Watch { length: 60 }; knots], tension: tightest }
+  cord.watches[middle].offset = 22.0
+  center = Layout.narrow.hang(cord)[middle].center()
+  expect Layout.narrow.knot_under(center, cord) == middle
+  expect Layout.narrow.knot_under(Point { ..center, y: floor }, cord) == middle + 1
+}
