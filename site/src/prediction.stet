@@ -1,4 +1,5 @@
 // Who should nod off: whoever's chain best matches the strongest rhythm in the hand's movement.
+import math { pi }
 import ./cast { Volunteer }
 import ./chain { Length, Rhythm }
 import ./cord { Cord }
@@ -6,23 +7,47 @@ import ./spectrum { Spectrum }
 
 pub data Prediction { sleeper: Volunteer, rhythm: Rhythm }
 
-// How far a chain's own rhythm is from this one, in thousandths of a swing a minute.
-pub fn mismatch(length: Length, rhythm: Rhythm) -> Int {
-  own = (chain.swings_a_minute(length) * 1000.0).to_int_clamped(0, chain.fastest * 1000)
-  (own - rhythm * 1000).abs()
+// The pendulum's law: one swing takes pi * sqrt(length / gravity) seconds.
+spec fn true_rhythm(length: Length) -> F64 { 60.0 / (pi * (F64(length) / 981.0).sqrt()) }
+
+// How far a chain's own rhythm is from this one, in swings a minute. It isn't rounded, since two
+// chains' distances can differ by as little as 0.00003.
+pub fn mismatch(length: Length, rhythm: Rhythm) -> F64 {
+  claim (result - (true_rhythm(length) - F64(rhythm)).abs()).abs() <= 1e-9
+  claim result >= 0.0
+
+  prove 59.0 <= true_rhythm(length) <= 142.0
+      and (chain.swings_a_minute(length) - true_rhythm(length)).abs() <= 1e-12 by {
+    cases length
+  }
+
+  (chain.swings_a_minute(length) - F64(rhythm)).abs()
 }
 
-// A tie goes to whoever is farther left.
+// The nearer chain wins, and a tie goes to whoever is farther left.
+spec fn beats(winner: Volunteer, rival: Volunteer, cord: Cord, rhythm: Rhythm) -> Bool {
+  winners = mismatch(cord.watches[winner.knot].length, rhythm)
+  rivals = mismatch(cord.watches[rival.knot].length, rhythm)
+  winners < rivals or (winners == rivals and winner.knot < rival.knot)
+}
+
 fn best_match(cord: Cord, rhythm: Rhythm) -> Volunteer {
+  claim every who: Volunteer { who == result or beats(result, who, cord, rhythm) }
+
   var best = Volunteer.ada
-  for who in Volunteer.all {
+  for seat, who in Volunteer.all {
+    invariant Int(best) <= seat
+    invariant every rival: Volunteer {
+      Int(rival) >= seat or rival == best or beats(best, rival, cord, rhythm)
+    }
+
     if miss(cord, who, rhythm) < miss(cord, best, rhythm) { best = who }
   }
 
   best
 }
 
-fn miss(cord: Cord, who: Volunteer, rhythm: Rhythm) -> Int {
+fn miss(cord: Cord, who: Volunteer, rhythm: Rhythm) -> F64 {
   mismatch(cord.watches[who.knot].length, rhythm)
 }
 
@@ -34,7 +59,7 @@ pub fn predict(rhythms: Spectrum, cord: Cord) -> Prediction? {
 
   claim if result is some(found) {
     every who: Volunteer {
-      miss(cord, found.sleeper, found.rhythm) <= miss(cord, who, found.rhythm)
+      who == found.sleeper or beats(found.sleeper, who, cord, found.rhythm)
     }
   }
 

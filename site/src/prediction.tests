@@ -1,0 +1,34 @@
+import math { pi }
+import ./chain { fastest, longest, shortest, slowest }
+import ./cord { knots, middle }
+import ./watch { Watch }
+
+fn all_of_length(length: Length) -> Cord { Cord { watches: [Watch { length }; knots], tension: 5 } }
+
+// One swing of a pendulum takes pi * sqrt(length / gravity) seconds.
+fn plain_distance(length: Length, rhythm: Rhythm) -> F64 {
+  (60.0 / (pi * (F64(length) / 981.0).sqrt()) - F64(rhythm)).abs()
+}
+
+// These chains prefer 86.34064 and 65.65939, so the longer is nearer to 76 by 0.00003.
+test "a near tie goes to the chain that's really nearer" {
+  var cord = all_of_length(48)
+  cord.watches[Volunteer.leon.knot].length = 83
+  expect best_match(cord, 76) == :leon
+}
+
+test "every rhythm ranks all the chains as the pendulum's law does, and no two lengths tie" {
+  lengths: List<Length> = List.filled_by(longest - shortest + 1, i => shortest + i)
+  for rhythm in slowest..=fastest {
+    ranked = lengths.sorted_by(length => plain_distance(length, rhythm).ordered_bits())
+    for i in 1..ranked.size {
+      expect mismatch(ranked[i - 1], rhythm) < mismatch(ranked[i], rhythm)
+    }
+  }
+}
+
+test "of twelve equal chains the leftmost is predicted, even if the student's matches better" {
+  var cord = all_of_length(100)
+  cord.watches[middle].length = 25
+  expect best_match(cord, 120) == :ada
+}
