@@ -45,6 +45,7 @@ pub fn Cord.tugs(self) -> [F64; knots] {
 pub fn Cord.step(edit self, held_at: F64?) {
   claim @tension == old @tension
   claim every knot in 0..knots { @watches[knot].length == (old @watches)[knot].length }
+  claim if held_at is some(offset) { identical(@watches[middle].offset, offset) }
 
   tugs = @tugs()
   for knot in 0..knots {

@@ -15,7 +15,7 @@ pub type Show { pub readonly hand: Hand, pub readonly cord: Cord, minds: [Mind; 
 pub fn Show.new() -> Show {
   var watches = [Watch { length: Volunteer.iris.first_length }; knots]
   for who in Volunteer.all { watches[who.knot].length = who.first_length }
-  Show { hand: Hand {}, cord: Cord { watches, tension: first_tension }, minds: [Mind(); seats] }
+  Show { hand: Hand(), cord: Cord { watches, tension: first_tension }, minds: [Mind(); seats] }
 }
 
 pub fn Show.own_watch(self) -> Watch { @cord.watches[middle] }
@@ -28,6 +28,10 @@ pub fn Show.step(edit self) {
   claim every who: Volunteer {
     identical(@mind_of(who), (old self).mind_of(who).following(@watch_of(who).offset))
   }
+
+  // Each tick adds to the hand's record, and a watch that she's holding is where that says.
+  claim identical(@hand.path, old @hand.path + [@hand.offset])
+  claim if @hand.grip is not :open { identical(@own_watch().offset, @hand.offset) }
 
   @hand.step()
   @cord.step(@hand.held_at())
@@ -59,6 +63,7 @@ pub fn Show.set_tension(edit self, tension: Tension) {
 // An open hand closes on the watch wherever it has swung to.
 pub fn Show.set_grip(edit self, grip: Grip) {
   claim identical(@minds, old @minds) and identical(@cord, old @cord)
+  claim identical(@hand.grip, grip) and identical(@hand.path, old @hand.path)
 
   if @hand.grip is :open and grip is not :open { @hand.offset = @own_watch().offset }
   @hand.grip = grip
@@ -75,6 +80,6 @@ pub fn Show.wake(edit self) {
     @cord.watches[knot] = Watch { length: @cord.watches[knot].length }
   }
 
-  @hand = Hand {}
+  @hand = Hand()
   @minds = [Mind(); seats]
 }

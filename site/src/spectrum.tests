@@ -50,7 +50,7 @@ test "the first peak is the strongest rhythm" (offsets: [i8; trace_size]) {
 }
 
 test "only the last eight seconds count" {
-  var mover = Hand {}
+  var mover = Hand()
   keep_up(edit mover, :steady(70), 30)
   keep_up(edit mover, :steady(120), 2)
 

@@ -42,6 +42,17 @@ test "the trace shows the newest movement at its right end" {
   expect points[1] == 0.0 and points.last() == -18.9
 }
 
+test "a movement stays on the trace for eight seconds, whatever the frame rate" {
+  tab = open_page()
+  tab.set_frame_rate(each(10, 60))
+  wait(1s)
+  tab.press_in(css("#stage"), "right")
+  wait(7.8s)
+  expect numbers(tab, ".trace", "points")[1] == 0.0
+  wait(600ms)
+  expect numbers(tab, ".trace", "points").chunks(2).all(point => point[1] == -18.9)
+}
+
 test "a rhythm that's far from every chain is called a long shot" {
   tab = open_page()
   sway(tab, 200, 10)
