@@ -37,6 +37,14 @@ test "an experiment's caption goes once she interferes" {
   expect tab.has_text(css("#caption"), "Can you put Dev to sleep?")
 }
 
+test "whoever nods off during an experiment counts as meant" {
+  tab = open_page()
+  tab.click("All alike")
+  wait(30s)
+  tab.click("Let go")
+  expect tab.texts(css("#caption")) == ["The whole row is asleep, 12 of them on purpose."]
+}
+
 test "starting over puts back the chains and the cord" {
   tab = open_page()
   at_first = readings(tab)

@@ -4,12 +4,24 @@ import ./chain { Length }
 import ./cord { Cord, Knot, Tension, knots, middle }
 import ./hand { Grip, Hand }
 import ./mind { Mind }
+import ./report { Nod }
 import ./watch { Watch }
 
 const seats = 12
 const first_tension: Tension = 6
 
-pub type Show { pub readonly hand: Hand, pub readonly cord: Cord, minds: [Mind; seats] }
+// The nods are in the order that they happened.
+pub type Show {
+  pub readonly hand: Hand,
+  pub readonly cord: Cord,
+  minds: [Mind; seats],
+  pub readonly nods: List<Nod> = [],
+}
+  // The nods name each sleeper once, and nobody who's awake, so there are as many as sleepers.
+  claim every who: Volunteer {
+    @nods.count(nod => nod.who == who) == if @minds[Int(who)].is_asleep() { 1 } else { 0 }
+  }
+  claim @nods.size == @minds.count(it => it.is_asleep())
 
 // The student's chain starts as the twin of Iris's.
 pub fn Show.new() -> Show {
@@ -22,8 +34,8 @@ pub fn Show.own_watch(self) -> Watch { @cord.watches[middle] }
 pub fn Show.watch_of(self, who: Volunteer) -> Watch { @cord.watches[who.knot] }
 pub fn Show.mind_of(self, who: Volunteer) -> Mind { @minds[Int(who)] }
 
-// Moves on by a tick.
-pub fn Show.step(edit self) {
+// Moves on by a tick. If she has no `aim`, whoever nods off counts as meant.
+pub fn Show.step(edit self, aim: Volunteer? = none) {
   // Nothing sways a volunteer but their own watch.
   claim every who: Volunteer {
     identical(@mind_of(who), (old self).mind_of(who).following(@watch_of(who).offset))
@@ -33,11 +45,30 @@ pub fn Show.step(edit self) {
   claim identical(@hand.path, old @hand.path + [@hand.offset])
   claim if @hand.grip is not :open { identical(@own_watch().offset, @hand.offset) }
 
+  // Earlier nods stay as they were, and a new one has her aim at this moment.
+  claim @nods.size >= old @nods.size and @nods[..old @nods.size] == old @nods
+  claim every i in old @nods.size..@nods.size { @nods[i].aim == (aim else @nods[i].who) }
+
   @hand.step()
   @cord.step(@hand.held_at())
   for seat, who in Volunteer.all {
-    @minds[seat] = @minds[seat].following(@cord.watches[who.knot].offset)
+    invariant every other: Volunteer {
+      earlier = (old self).mind_of(other)
+      if Int(other) < seat {
+        identical(@mind_of(other), earlier.following(@watch_of(other).offset))
+      } else {
+        identical(@mind_of(other), earlier)
+      }
+    }
+
+    @follow_watch(who, aim else who)
   }
+}
+
+fn Show.follow_watch(edit self, who: Volunteer, aim: Volunteer) {
+  next = @mind_of(who).following(@watch_of(who).offset)
+  if next.is_asleep() and not @mind_of(who).is_asleep() { @nods.push(Nod { who, aim }) }
+  @minds[Int(who)] = next
 }
 
 pub fn Show.set_length(edit self, knot: Knot, length: Length) {
@@ -48,7 +79,7 @@ pub fn Show.set_length(edit self, knot: Knot, length: Length) {
     other == knot or identical(@cord.watches[other], (old @cord).watches[other])
   }
 
-  claim identical(@minds, old @minds) and identical(@hand, old @hand)
+  claim identical(@minds, old @minds) and identical(@hand, old @hand) and @nods == old @nods
   claim @cord.tension == old @cord.tension
 
   @cord.watches[knot].length = length
@@ -82,4 +113,5 @@ pub fn Show.wake(edit self) {
 
   @hand = Hand()
   @minds = [Mind(); seats]
+  @nods = []
 }

@@ -6,7 +6,6 @@ import ./experiments { Experiment }
 import ./flow { Flow }
 import ./hand { Grip }
 import ./prediction { predict }
-import ./report { Nod }
 import ./show { Show }
 import ./spectrum { analyze }
 import ./watch { tick }
@@ -28,13 +27,12 @@ pub var tempo: Rhythm = 80
 // An experiment lasts until she changes something, since its caption may then be untrue.
 pub var experiment: Experiment? = none
 
-pub var nods: List<Nod> = []
-
 // How far the guiding ring has got through its cycle, in radians.
 pub var guide_phase = 0.0
 
 pub live chosen_length = @running.watch_of(@chosen).length
 pub live is_holding = @running.hand.grip is not :open
+pub live nods = @running.nods
 
 // The trace changes less often than the show, so naming it saves analyzing it on every frame.
 pub live trace = @running.hand.trace
@@ -55,14 +53,9 @@ task keep_time {
 }
 
 fn step() {
-  @running.step()
+  @running.step(aim: if @experiment is none { @chosen } else { none })
   @motion.observe(@running.cord)
   @guide_phase += chain.pace(@chosen_length) * tick
-  for who in Volunteer.all {
-    if @running.mind_of(who).is_asleep() and not @nods.any(nod => nod.who == who) {
-      @nods.push(Nod { who, aim: if @experiment is none { @chosen } else { who } })
-    }
-  }
 }
 
 pub fn choose(who: Volunteer) { @chosen = who }
@@ -86,7 +79,6 @@ pub fn set_tension(tension: Tension) {
 pub fn wake() {
   @running.wake()
   @motion = Flow {}
-  @nods = []
   @experiment = none
 }
 
