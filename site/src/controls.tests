@@ -1,4 +1,5 @@
 import test_tabs { becomes_true, css, wait }
+import ./cast { Volunteer }
 import ./helpers { lean, numbers, open_page, readings, sleepers }
 
 with test_tabs
@@ -62,6 +63,19 @@ test "waking everyone stills the watches, and keeps the chains" {
   wait(2s)
   expect sleepers(tab).is_empty() and lean(tab, "edith") == 0.0
   expect readings(tab)[..2] == ["56 cm, prefers 80", "off"]
+}
+
+test "waking everyone keeps the cord's tension, and leaves nothing swinging or predicted" {
+  tab = open_page()
+  tab.type("Tightness", "1")
+  tab.click("Sway at Edith’s rhythm")
+  wait(9s)
+  expect tab.count(css(".lit")) > 0 and tab.count(css(".pin.predicted")) == 1
+  tab.click("Wake everyone")
+  wait(4s)
+  expect tab.value("Tightness") == "1"
+  expect lean(tab, "own") == 0.0 and Volunteer.all.all(who => lean(tab, who.name) == 0.0)
+  expect tab.count(css(".lit")) == 0 and tab.count(css(".pin.predicted")) == 0
 }
 
 test "she can let go only while she's holding on" {

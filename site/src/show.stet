@@ -22,6 +22,21 @@ pub type Show {
     @nods.count(nod => nod.who == who) == if @minds[Int(who)].is_asleep() { 1 } else { 0 }
   }
   claim @nods.size == @minds.count(it => it.is_asleep())
+  // A sleeper sleeps until everyone is woken.
+  claim every method except [wake] {
+    every who: Volunteer {
+      if (old self).mind_of(who).is_asleep() { @mind_of(who).is_asleep() }
+    }
+  }
+  // Only time and waking change a count.
+  claim every pub method except [step, wake] { identical(@minds, old @minds) }
+  // A chain or the tension changes only when it's set, and so not on waking.
+  claim every method except [set_length] {
+    every knot in 0..knots {
+      @cord.watches[knot].length == (old @cord).watches[knot].length
+    }
+  }
+  claim every method except [set_tension] { @cord.tension == old @cord.tension }
 
 // The student's chain starts as the twin of Iris's.
 pub fn Show.new() -> Show {
@@ -102,10 +117,10 @@ pub fn Show.set_grip(edit self, grip: Grip) {
 
 // Wakes everyone and stills every watch, or they'd only drop off again.
 pub fn Show.wake(edit self) {
-  claim every who: Volunteer { @mind_of(who).streak == 0 }
-  claim every knot in 0..knots {
-    @cord.watches[knot].length == (old @cord).watches[knot].length
-  }
+  // A swing that was under way is forgotten too, so it can't count toward the next sleep.
+  claim every who: Volunteer { @mind_of(who).streak == 0 and @mind_of(who).farthest == 0.0 }
+  claim every it in @cord.watches { it.offset == 0.0 and it.speed == 0.0 }
+  claim @hand.grip is :open and @hand.offset == 0.0 and @hand.path.is_empty()
 
   for knot in 0..knots {
     @cord.watches[knot] = Watch { length: @cord.watches[knot].length }
