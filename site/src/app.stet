@@ -2,12 +2,20 @@
 import ./controls { Controls, Experiments }
 import ./experiments
 import ./explanation { Explanation }
+import ./gestures
 import ./history { History }
 import ./layout { Layout }
 import ./report
+import ./show { Show }
 import ./stage { Stage }
 import ./strip { Strip }
 import ./theater
+
+// These say which parts of the page may change or reset the show, and cover handlers that are added
+// later. The two that change a chain have claims of their own, that they leave the rest alone.
+claim never uses Show.set_length except [controls.ChainSlider, gestures.move, Experiments]
+claim never uses Show.set_tension except [controls.TheCord, Experiments]
+claim never uses Show.wake except [controls.Sleepers, Experiments]
 
 var plan = plan_for_window()
 

@@ -6,6 +6,7 @@ import ./cord { Knot, Tension, middle, tightest }
 import ./experiments { Experiment }
 import ./looks
 import ./report
+import ./show { Show }
 import ./theater
 
 pub view Controls() {
@@ -123,6 +124,11 @@ view Sleepers() {
 }
 
 view ChainSlider(label: Str, knot: Knot) {
+  // The slider changes its own chain, and nothing else.
+  claim before Show.set_length(_, changed, _) { changed == knot }
+  claim never uses Show.set_grip
+  claim before Show.new() { false }
+
   live length = theater.running.cord.watches[knot].length
   live reading = "{@length} cm, prefers {chain.rhythm(@length)}"
 

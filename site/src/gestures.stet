@@ -19,6 +19,13 @@ fn on_stage(event: PointerEvent, plan: Layout) -> Point {
 }
 
 pub fn press(event: PointerEvent, plan: Layout) {
+  claim theater.running.differs_only_in_grip(old theater.running)
+
+  // Pressing a volunteer doesn't even disturb her hand.
+  claim if @drags.get(event.id) is not some(:swaying) {
+    identical(theater.running, old theater.running)
+  }
+
   if event.button != 0 { return }
   point = on_stage(event, plan)
   knot = plan.knot_under(point, theater.running.cord)
@@ -32,6 +39,16 @@ pub fn press(event: PointerEvent, plan: Layout) {
 }
 
 pub fn move(event: PointerEvent, plan: Layout) {
+  // A drag that began on a volunteer changes only their chain, wherever the pointer goes.
+  claim match (old @drags).get(event.id) {
+    some(:adjusting(who, _, _)) =>
+      theater.running.differs_only_in_chain(old theater.running, who.knot)
+    some(:swaying) => theater.running.differs_only_in_grip(old theater.running)
+    none => identical(theater.running, old theater.running)
+  }
+
+  claim identical(@drags, old @drags)
+
   drag = @drags.get(event.id) else return
   point = on_stage(event, plan)
   match drag {
@@ -47,6 +64,12 @@ fn dragged(length: Length, distance: F64) -> Length {
 }
 
 pub fn release(event: PointerEvent) {
+  claim if (old @drags).get(event.id) is some(:swaying) {
+    theater.running.differs_only_in_grip(old theater.running)
+  } else {
+    identical(theater.running, old theater.running)
+  }
+
   if @drags.swap_remove(event.id) is some(:swaying) { theater.set_grip(:open) }
 }
 
@@ -57,12 +80,19 @@ fn let_go() {
 
 pub fn press_key(event: KeyEvent) {
   if event.alt or event.ctrl or event.meta { return }
-  match event.key {
+  if obey_key(event.key) { event.prevent_default() }
+}
+
+// Returns false if the stage has no use for this key.
+fn obey_key(key: Str) -> Bool {
+  claim theater.running.differs_only_in_grip(old theater.running)
+
+  match key {
     "ArrowLeft" => theater.set_grip(:led(-steady_width))
     "ArrowRight" => theater.set_grip(:led(steady_width))
     " " | "Escape" => let_go()
-    else => return
+    else => return false
   }
 
-  event.prevent_default()
+  true
 }

@@ -18,7 +18,7 @@ pub type Show {
   pub readonly nods: List<Nod> = [],
 }
   // The nods name each sleeper once, and nobody who's awake, so there are as many as sleepers.
-  claim every who: Volunteer {
+  claim every who in Volunteer.all {
     @nods.count(nod => nod.who == who) == if @minds[Int(who)].is_asleep() { 1 } else { 0 }
   }
   claim @nods.size == @minds.count(it => it.is_asleep())
@@ -43,6 +43,12 @@ pub fn Show.new() -> Show {
   var watches = [Watch { length: Volunteer.iris.first_length }; knots]
   for who in Volunteer.all { watches[who.knot].length = who.first_length }
   Show { hand: Hand(), cord: Cord { watches, tension: first_tension }, minds: [Mind(); seats] }
+}
+
+// A proof about the page's vars needs to be shown a value that meets all of a Show's claims.
+pub spec fn example() -> Show {
+  cord = Cord { watches: [Watch { length: chain.longest }; knots], tension: first_tension }
+  Show { hand: Hand(), cord, minds: [Mind(); seats] }
 }
 
 pub fn Show.own_watch(self) -> Watch { @cord.watches[middle] }
@@ -86,30 +92,47 @@ fn Show.follow_watch(edit self, who: Volunteer, aim: Volunteer) {
   @minds[Int(who)] = next
 }
 
-pub fn Show.set_length(edit self, knot: Knot, length: Length) {
-  claim identical(@cord.watches[knot], Watch { ..old @cord.watches[knot], length })
-
-  // Changing one chain never resets the others, or anything else.
-  claim every other in 0..knots {
-    other == knot or identical(@cord.watches[other], (old @cord).watches[other])
+// Changing one chain never resets the others, or anything else. Even its own watch swings on.
+pub spec fn Show.differs_only_in_chain(self, earlier: Show, knot: Knot) -> Bool {
+  are_watches_kept = every at, now in @cord.watches {
+    was = earlier.cord.watches[at]
+    identical(now, if at == knot { Watch { ..was, length: now.length } } else { was })
   }
 
-  claim identical(@minds, old @minds) and identical(@hand, old @hand) and @nods == old @nods
-  claim @cord.tension == old @cord.tension
+  are_watches_kept
+    and @cord.tension == earlier.cord.tension
+    and identical(@hand, earlier.hand)
+    and identical(@minds, earlier.minds)
+    and @nods == earlier.nods
+}
+
+pub spec fn Show.differs_only_in_tension(self, earlier: Show) -> Bool {
+  identical(self, Show { ..earlier, cord: Cord { ..earlier.cord, tension: @cord.tension } })
+}
+
+// She may have taken hold or let go, but no watch, count or record of her hand has changed.
+pub spec fn Show.differs_only_in_grip(self, earlier: Show) -> Bool {
+  identical(@cord, earlier.cord)
+    and identical(@hand.path, earlier.hand.path)
+    and identical(@minds, earlier.minds)
+    and @nods == earlier.nods
+}
+
+pub fn Show.set_length(edit self, knot: Knot, length: Length) {
+  claim @cord.watches[knot].length == length and @differs_only_in_chain(old self, knot)
 
   @cord.watches[knot].length = length
 }
 
 pub fn Show.set_tension(edit self, tension: Tension) {
-  claim identical(self, Show { ..old self, cord: Cord { ..old @cord, tension } })
+  claim @cord.tension == tension and @differs_only_in_tension(old self)
 
   @cord.tension = tension
 }
 
 // An open hand closes on the watch wherever it has swung to.
 pub fn Show.set_grip(edit self, grip: Grip) {
-  claim identical(@minds, old @minds) and identical(@cord, old @cord)
-  claim identical(@hand.grip, grip) and identical(@hand.path, old @hand.path)
+  claim identical(@hand.grip, grip) and @differs_only_in_grip(old self)
 
   if @hand.grip is :open and grip is not :open { @hand.offset = @own_watch().offset }
   @hand.grip = grip

@@ -8,9 +8,19 @@ import ./looks
 import ./nameplates { Nameplate }
 import ./people { Sitter, Student }
 import ./rigging { PocketWatch, Rope, Sparks, WideMarks }
+import ./show { Show }
 import ./theater
 
 pub view Stage(plan: Layout) {
+  // The stage changes the show only by way of the gestures, whose claims say what they leave alone.
+  claim never uses Show.set_grip except [
+    gestures.press,
+    gestures.move,
+    gestures.release,
+    gestures.obey_key,
+  ]
+  claim before Show.new() { false }
+
   live hangings = plan.hang(theater.running.cord)
 
   <svg

@@ -58,20 +58,31 @@ fn step() {
   @guide_phase += chain.pace(@chosen_length) * tick
 }
 
-pub fn choose(who: Volunteer) { @chosen = who }
+pub fn choose(who: Volunteer) {
+  claim @chosen == who and identical(@running, old @running)
+
+  @chosen = who
+}
 
 pub fn set_grip(grip: Grip) {
+  claim identical(@running.hand.grip, grip) and @running.differs_only_in_grip(old @running)
+
   if grip is :steady(rhythm) { @tempo = rhythm }
   @running.set_grip(grip)
   @experiment = none
 }
 
 pub fn set_length(knot: Knot, length: Length) {
+  claim @running.cord.watches[knot].length == length
+  claim @running.differs_only_in_chain(old @running, knot) and identical(@motion, old @motion)
+
   if length != @running.cord.watches[knot].length { @experiment = none }
   @running.set_length(knot, length)
 }
 
 pub fn set_tension(tension: Tension) {
+  claim @running.cord.tension == tension and @running.differs_only_in_tension(old @running)
+
   @running.set_tension(tension)
   @experiment = none
 }
