@@ -1,6 +1,8 @@
 import test_tabs { becomes_true, css, wait }
 import ./cast { Volunteer }
-import ./helpers { lean, numbers, open_page, readings, sleepers }
+import ./helpers {
+  all_but_chain, drop, lean, numbers, open_busy_page, open_page, readings, sleepers,
+}
 
 with test_tabs
 
@@ -36,6 +38,21 @@ test "changing other chains disturbs neither a count nor a sleeper" {
   wait(4s)
   tab.type("Basil’s chain", "18")
   expect sleepers(tab) == [:edith]
+}
+
+test "each of the thirteen chains' sliders changes that chain alone, in mid-swing" {
+  set_time_limit(2m)
+  tab = open_busy_page()
+  for who in Volunteer.all {
+    at_first = all_but_chain(tab, who.name)
+    tab.type("Aim for", who.title)
+    tab.type("{who.title}’s chain", "50")
+    expect drop(tab, who.name) == 50.0 and all_but_chain(tab, who.name) == at_first
+  }
+
+  at_last = all_but_chain(tab, "own")
+  tab.type("Her own chain", "70")
+  expect drop(tab, "own") == 70.0 and all_but_chain(tab, "own") == at_last
 }
 
 test "a drooping cord catches a neighbor in length, and a taut one doesn't" {

@@ -1,5 +1,9 @@
 import test_tabs { becomes_true, css, wait }
-import ./helpers { grab, lean, open_page, point, readings, sway, widest_lean }
+import ./cast { Volunteer }
+import ./helpers {
+  all_but_chain, drop, grab, lean, numbers, open_busy_page, open_page, point, readings, sleepers,
+  sway, widest_lean,
+}
 
 with test_tabs
 
@@ -88,4 +92,53 @@ test "choosing a volunteer doesn't stop a steady sway" {
   tab.pointer_down()
   tab.pointer_up()
   expect readings(tab)[..2] == ["63 cm, prefers 75", "90 swings a minute"]
+}
+
+test "dragging a volunteer disturbs no swing, count or sleeper, not even their own" {
+  set_time_limit(2m)
+  tab = open_busy_page()
+  expect all_but_chain(tab, "ada").has("5")
+  for who in [Volunteer.ada, :edith, :leon] {
+    at_first = all_but_chain(tab, who.name)
+    x = numbers(tab, "#plate-{who.name}", "transform")[0]
+    point(tab, x, 500.0)
+    tab.pointer_down()
+    point(tab, x, 461.0)
+    expect drop(tab, who.name) == F64(who.first_length - 10)
+    expect all_but_chain(tab, who.name) == at_first
+    point(tab, x, 500.0)
+    tab.pointer_up()
+    expect all_but_chain(tab, who.name) == at_first
+  }
+
+  // Five more swings at 81 a minute take 3.7 seconds.
+  wait(3s)
+  expect sleepers(tab) == [:leon]
+  wait(1s)
+  expect sleepers(tab) == [:edith, :leon]
+}
+
+test "two fingers each change their own chain, while a third holds the watch" {
+  tab = open_page()
+  tab.finger_down(css("#stage"), 631.0, 190.0)
+  tab.finger_down(css("#stage"), 78.0, 500.0, finger: 2)
+  tab.finger_down(css("#stage"), 1122.0, 500.0, finger: 3)
+  tab.finger_move(css("#stage"), 78.0, 461.0, finger: 2)
+  tab.finger_move(css("#stage"), 1122.0, 570.0, finger: 3)
+  tab.finger_up(finger: 2)
+  tab.finger_up(finger: 3)
+  wait(2s)
+  expect (drop(tab, "ada"), drop(tab, "leon")) == (53.0, 68.0)
+  expect lean(tab, "own").is_near(14.0, 0.5)
+}
+
+test "a right click, a browser's shortcut and a stray key do nothing" {
+  tab = open_page()
+  point(tab, 78.0, 500.0)
+  tab.right_click(css("#stage"))
+  expect tab.value("Aim for") == "edith"
+  for key in ["ctrl+left", "a"] {
+    tab.press_in(css("#stage"), key)
+    expect tab.is_disabled("Let go")
+  }
 }

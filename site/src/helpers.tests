@@ -1,5 +1,5 @@
 // Steps and readings that the page's tests share.
-import test_tabs { BrowserTab, css, open_tab, wait }
+import test_tabs { BrowserTab, becomes_true, css, open_tab, wait }
 import ./cast { Volunteer }
 
 // Fewer frames make a long sway quicker to test, and the motion is the same.
@@ -34,6 +34,11 @@ pub fn numbers(tab: BrowserTab, selector: Str, attribute: Str) -> List<F64> {
 // How many degrees to the right a watch is drawn.
 pub fn lean(tab: BrowserTab, name: Str) -> F64 { -numbers(tab, "#watch-{name}", "transform")[2] }
 
+// How many centimeters long a watch's chain is drawn.
+pub fn drop(tab: BrowserTab, name: Str) -> F64 {
+  (numbers(tab, "#watch-{name} .links", "y2")[0] / 3.1).round_to(1)
+}
+
 // The farthest that a watch leans in the next second.
 pub fn widest_lean(tab: BrowserTab, name: Str) -> F64 {
   var widest = 0.0
@@ -50,4 +55,32 @@ pub fn readings(tab: BrowserTab) -> List<Text> { tab.texts(css(".reading")) }
 
 pub fn sleepers(tab: BrowserTab) -> List<Volunteer> {
   Volunteer.all.filter(who => tab.count(css("#sitter-{who.name}.asleep")) == 1)
+}
+
+// Puts Leon to sleep, and then sways at Edith's rhythm until she has counted five wide swings.
+pub fn open_busy_page() -> BrowserTab {
+  tab = open_page()
+  tab.type("Steady sway", "86")
+  expect becomes_true(25s, () => tab.count(css("#sitter-leon.asleep")) == 1)
+  tab.click("Sway at Edith’s rhythm")
+  expect becomes_true(25s, () => tab.count(css("#plate-edith .lit")) == 5)
+  tab
+}
+
+// What a change to one chain has to leave alone: each other watch's length and lean, every count,
+// the sleepers, the steady sway, the tension, the hand's trace and the chart.
+pub fn all_but_chain(tab: BrowserTab, changed: Str) -> List<Text> {
+  var seen = tab.texts(css(".sitter, #tally, #sleepers"))
+  names: List<Text> = Volunteer.all.map(who => "{who.name}") + ["own"]
+  for name in names.filter(name => name != changed) {
+    seen.push("{name} hangs {drop(tab, name)} at {lean(tab, name)}")
+  }
+
+  seen.push(readings(tab)[1])
+  seen.push(tab.value("Tightness"))
+  for line in [".trace", "#history-leon"] {
+    seen.push(tab.attribute(css(line), "points") else panic("there's no line"))
+  }
+
+  seen
 }
