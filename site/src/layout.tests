@@ -5,3 +5,10 @@ test "a press on a watch is for that watch, even when it has swung over a neighb
   expect Layout.narrow.knot_under(center, cord) == middle
   expect Layout.narrow.knot_under(Point { ..center, y: floor }, cord) == middle + 1
 }
+
+// A tie goes to the lower knot, which the page calls the left.
+test "the knots are drawn in order, from the left" {
+  for plan in Layout.all {
+    for knot in 1..knots { expect plan.knot_at(knot - 1, 0).x < plan.knot_at(knot, 0).x }
+  }
+}

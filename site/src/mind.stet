@@ -43,6 +43,13 @@ pub fn Mind.following(self, offset: F64) -> Mind {
     if @sees_swing_end(offset) or offset.abs() > @farthest.abs() { offset } else { @farthest },
   )
 
+  // A watch that stays out to one side, or rests in the middle, never changes the count.
+  claim if @farthest == 0.0
+      or (@farthest > 0.0 and offset > 0.0)
+      or (@farthest < 0.0 and offset < 0.0) {
+    result.streak == @streak
+  }
+
   // Nobody drops off early, or on a narrow swing.
   claim if result.is_asleep() and not @is_asleep() {
     @streak == swings_to_sleep - 1 and @farthest.abs() >= wide_swing

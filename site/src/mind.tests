@@ -33,3 +33,20 @@ test "a swing counts once, when it comes back, however it wobbles on the way" {
 test "a sleeper sleeps on as the watch dies down" {
   expect after_seeing(swings(10, 12.0) + swings(5, 1.0)).is_asleep()
 }
+
+// Most swings are wide, so that a full run often comes up.
+type Width = Int where 8 <= it <= 16
+
+test "the count agrees with a plain reading of the swings" (widths: [Width; 30]) {
+  var mind = Mind(), history = ""
+  for i, width in widths {
+    side = if i % 2 == 0 { 1.0 } else { -1.0 }
+
+    // Like a real watch, this one steps over the middle without landing on it.
+    for offset in [4.0, F64(width), 3.0, -0.5] { mind = mind.following(offset * side) }
+    history.add(if width >= 9 { "W" } else { "n" })
+    run = history.size - 1 - (history.find_last('n') else -1)
+    expect mind.is_asleep() == history.contains("WWWWWWWWWW")
+    expect mind.is_asleep() or mind.streak == run
+  }
+}

@@ -24,6 +24,12 @@ test "a plain sway is found at its own rhythm and width" (tempo: Tempo, delay: u
   expect spectrum.peaks().size == 1
 }
 
+test "every rhythm from 30 to 600 is found" {
+  for rhythm in 30..=600 {
+    expect analyze(trace_of(t => 8.0 * sway(rhythm, t))).strongest() == rhythm
+  }
+}
+
 test "two rhythms come apart, and add up to the movement again" {
   trace = trace_of(t => 5.0 * sway(70, t) + 9.0 * sway(125, t + 0.3))
   [stronger, weaker] = analyze(trace).peaks() else panic("there should be two peaks")
@@ -42,6 +48,18 @@ test "a still hand has no rhythm, wherever it's held, and nor has a tremor" {
   expect analyze(trace_of(_ => 0.0)).strongest() is none
   expect analyze(trace_of(_ => 20.0)).strongest() is none
   expect analyze(trace_of(t => 0.9 * sway(90, t))).strongest() is none
+}
+
+test "a rhythm starts to count at a centimeter" {
+  expect analyze(trace_of(t => 0.99 * sway(90, t))).strongest() is none
+  expect analyze(trace_of(t => 1.01 * sway(90, t))).strongest() == 90
+}
+
+test "the middle of the eight seconds counts for more than the ends" {
+  trace = trace_of(t => if 2.0 <= t < 6.0 { 6.0 * sway(70, t) } else { 9.0 * sway(125, t) })
+
+  // Counted evenly, 125 would win. As it is, the ends only drag the middle's peak a little.
+  expect analyze(trace).strongest() == 72
 }
 
 test "the first peak is the strongest rhythm" (offsets: [i8; trace_size]) {
