@@ -142,3 +142,15 @@ test "a right click, a browser's shortcut and a stray key do nothing" {
     expect tab.is_disabled("Let go")
   }
 }
+
+test "Space doesn't scroll the page, and Tab still leaves the stage" {
+  tab = open_page()
+  tab.resize(1280, 500)
+  tab.focus(css("#stage"))
+  top = tab.bounding_box(css("#stage")).y
+  tab.press("space")
+  wait(1s)
+  expect tab.bounding_box(css("#stage")).y == top and tab.is_focused(css("#stage"))
+  tab.press("tab")
+  expect not tab.is_focused(css("#stage"))
+}
