@@ -124,7 +124,7 @@ view Sleepers() {
 }
 
 view ChainSlider(label: Str, knot: Knot) {
-  // The slider changes its own chain, and nothing else.
+  // The slider changes its own chain, and never moves her hand or starts a new show.
   claim before Show.set_length(_, changed, _) { changed == knot }
   claim never uses Show.set_grip
   claim before Show.new() { false }

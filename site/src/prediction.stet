@@ -16,10 +16,9 @@ pub fn mismatch(length: Length, rhythm: Rhythm) -> F64 {
   claim (result - (true_rhythm(length) - F64(rhythm)).abs()).abs() <= 1e-9
   claim result >= 0.0
 
+  // Every chain's rhythm is in this range, where the two formulas differ only by rounding.
   prove 59.0 <= true_rhythm(length) <= 142.0
-      and (chain.swings_a_minute(length) - true_rhythm(length)).abs() <= 1e-12 by {
-    cases length
-  }
+    and (chain.swings_a_minute(length) - true_rhythm(length)).abs() <= 1e-12
 
   (chain.swings_a_minute(length) - F64(rhythm)).abs()
 }

@@ -45,12 +45,6 @@ pub fn Show.new() -> Show {
   Show { hand: Hand(), cord: Cord { watches, tension: first_tension }, minds: [Mind(); seats] }
 }
 
-// A proof about the page's vars needs to be shown a value that meets all of a Show's claims.
-pub spec fn example() -> Show {
-  cord = Cord { watches: [Watch { length: chain.longest }; knots], tension: first_tension }
-  Show { hand: Hand(), cord, minds: [Mind(); seats] }
-}
-
 pub fn Show.own_watch(self) -> Watch { @cord.watches[middle] }
 pub fn Show.watch_of(self, who: Volunteer) -> Watch { @cord.watches[who.knot] }
 pub fn Show.mind_of(self, who: Volunteer) -> Mind { @minds[Int(who)] }

@@ -19,6 +19,8 @@ pub view Stage(plan: Layout) {
     gestures.release,
     gestures.obey_key,
   ]
+
+  // Nor does it ever start a new show.
   claim before Show.new() { false }
 
   live hangings = plan.hang(theater.running.cord)
