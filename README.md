@@ -26,10 +26,14 @@ whole swings a minute, from 30 to 600, and one that moves the hand by under a ce
 nobody. The best match is the smallest difference in swings a minute, and a tie goes to the left.
 Someone who is already asleep can still be predicted.
 
-- Proved, in prediction.stet: no measured rhythm is stronger than the one that's used, and no
-  volunteer's chain matches it better. There's no prediction exactly when every rhythm is too faint.
-- Only tested: recording the hand, measuring its rhythms, working out how far a chain is from a
-  rhythm, and the tie.
+- Proved, in hand.stet and show.stet: the hand's record holds just the last 8 seconds of where it
+  has been, evenly sampled and in order. Those are the show's seconds, which are counted in ticks.
+- Proved, in prediction.stet: no measured rhythm is stronger than the one that's used, no
+  volunteer's chain matches it better, and a tie goes to the left. A chain's distance from a rhythm
+  is what the pendulum's law gives, to a billionth of a swing a minute. There's no prediction exactly
+  when every rhythm is too faint.
+- Only tested: measuring the rhythms in the record, that too faint means under a centimeter, that
+  only equal chains tie, and that the ticks keep up with the clock.
 
 **A volunteer nods off only after ten wide swings in a row.** A swing is one trip out from the
 middle and back, and is wide if it reaches 9 cm. A narrow one starts the count again. A sleeper
@@ -37,15 +41,35 @@ stays asleep until everyone is woken or the stage is set afresh.
 
 - Proved, in mind.stet and show.stet: at each tick a volunteer follows their own watch alone, their
   count changes only when a swing ends, and each swing is measured afresh. Over any history of
-  swings, they're asleep exactly if it has a full run of wide ones.
+  swings, they're asleep exactly if it has a full run of wide ones. Within a show, only time and
+  waking change a count, and only waking ends a sleep.
+- Proved, in show.stet: the list that the tally and the caption come from names each sleeper once,
+  and nobody who's awake. A new sleeper goes at its end.
+- Only tested: the numbers ten and 9 cm, and that every return to the middle ends a swing.
 
 **Changing one chain never resets the others.**
 
-- Proved, in show.stet: setting a length leaves every other watch, every count, the hand and the
-  cord's tension as they were. The changed watch keeps its motion too.
+- Proved, in show.stet and theater.stet: setting a length changes that length, and leaves every
+  other watch, every count, the sleepers, the hand, the cord's tension and the chart's record as they
+  were. The changed watch keeps its motion too.
+- Proved, in gestures.stet: dragging a volunteer can change only their chain, and pressing or
+  releasing them changes nothing in the show. Swaying, by pointer or keys, sets no chain or count.
+- Proved or checked by the compiler, in app.stet, stage.stet and controls.stet, for every handler:
+  apart from the buttons at the top, only a drag or a chain's slider sets a chain. A slider sets only
+  the chain that it was drawn for. Neither it nor the stage wakes anyone, sets the tension or makes a
+  new show. These claims name the show's methods, so a new method needs adding to them.
+- Only tested: that the gestures and sliders do anything at all, whom a press picks, and the length
+  that a drag gives.
 
-The motion itself is only tested. So is the whole of the page: that its controls call these rules,
-and that its words and drawings show their answers.
+**Waking everyone stills the stage, and keeps her settings.**
+
+- Proved, in show.stet: every count is zero, every watch hangs still, the hand is open and its record
+  is blank. The chains and the cord's tension are as they were.
+
+The proofs about handlers rely on Stet's model of a page, which is experimental. The motion itself
+is only tested. So is the rest of the page: that its controls call these rules with the right
+values, and that its words and drawings show their answers. No rule is left to a check at run time,
+though some indexes and sums are, and that the page never panics is only tested.
 
 ## The model
 
