@@ -59,6 +59,14 @@ test "a rhythm that's far from every chain is called a long shot" {
   expect tab.has_text(css("#prediction"), "Felix (a long shot). The strongest rhythm is 200,")
 }
 
+test "drumming on the arrow keys predicts the shortest chain" {
+  tab = open_page()
+  tab.set_frame_rate(60)
+  sway(tab, 720, 6)
+  expect tab.texts(css("#prediction strong")) == ["Felix"]
+  expect tab.texts(css(".peak.rank-0")) == ["720"]
+}
+
 test "a changed chain moves its pin, and can take over the prediction" {
   tab = open_page()
   tab.type("Steady sway", "93")
