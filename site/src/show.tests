@@ -34,6 +34,32 @@ test "a rhythm that no chain has predicts the nearest" {
   expect predicted(swayed_at(400, 9)) == :felix
 }
 
+// Jerks the hand from side to side for eight seconds, as the arrow keys do.
+fn jerked_at(swings_a_minute: Int) -> Show {
+  var show = Show()
+  for i in 0..8 * ticks_a_second {
+    swing = i * swings_a_minute / (60 * ticks_a_second)
+    show.set_grip(:led(if swing % 2 == 0 { -14.0 } else { 14.0 }))
+    show.step()
+  }
+
+  show
+}
+
+// These limits come from what fingers can do, and not from what the spectrum measures.
+test "any jerking of up to 19 a second is found at its own rhythm" {
+  for rhythm in 60..=19 * 60 by 10 {
+    found = analyze(jerked_at(rhythm).hand.trace).strongest() else panic("{rhythm} isn't found")
+
+    // The sharp corners add faint rhythms, which can drag the peak a little.
+    expect (found - rhythm).abs() <= 2
+  }
+}
+
+test "any jerking that's too fast for every chain, up to 30 a second, predicts the shortest" {
+  for rhythm in 140..=30 * 60 by 10 { expect predicted(jerked_at(rhythm)) == :felix }
+}
+
 test "the prediction follows a chain that's changed, and a tie goes to the left" {
   var show = swayed_at(93, 9)
   expect predicted(show) == :iris
