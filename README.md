@@ -22,7 +22,7 @@ It's written in Stet, whose pages are experimental, and has been tried only in C
 
 **The predicted sleeper is the one whose chain best matches the strongest rhythm in the hand's
 recent movement.** Recent means the last 8 seconds, of which the middle counts most. Rhythms are
-whole swings a minute, from 30 to 600, and one that moves the hand by under a centimeter predicts
+whole swings a minute, from 30 to 1200, and one that moves the hand by under a centimeter predicts
 nobody. The best match is the smallest difference in swings a minute, and a tie goes to the left.
 Someone who is already asleep can still be predicted.
 

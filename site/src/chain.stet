@@ -10,7 +10,9 @@ pub type Length = Int where shortest <= it <= longest
 
 // A rhythm is a number of swings a minute. Over and back is two swings.
 pub const slowest = 30
-pub const fastest = 600
+
+// This is a swing for each sample in the hand's record, which can hold nothing faster.
+pub const fastest = 1200
 
 pub type Rhythm = Int where slowest <= it <= fastest
 

@@ -49,7 +49,7 @@ pub fn rows(places: [F64], gap: F64) -> List<Int> {
 
 expect rows([0.0, 20.0, 8.0, 12.0, 50.0], 10.0) == [0, 0, 1, 2, 0]
 expect line([0.0, 2.0, -1.0], 10.0, 3.0) == "0.0 0.0 5.0 -6.0 10.0 3.0"
-expect along_strip(30.0) == 0.0 and along_strip(600.0) == 1.0
+expect along_strip(30.0) == 0.0 and along_strip(1200.0) == 1.0
 
 test "a faster rhythm is always farther right" {
   for rhythm in slowest..fastest {

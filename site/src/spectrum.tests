@@ -24,8 +24,9 @@ test "a plain sway is found at its own rhythm and width" (tempo: Tempo, delay: u
   expect spectrum.peaks().size == 1
 }
 
-test "every rhythm from 30 to 600 is found" {
-  for rhythm in 30..=600 {
+// Nearer to 1200 there's barely a sample for each swing, and the rhythms blur together.
+test "every rhythm from 30 to 1140 is found" {
+  for rhythm in 30..=1140 {
     expect analyze(trace_of(t => 8.0 * sway(rhythm, t))).strongest() == rhythm
   }
 }

@@ -116,7 +116,7 @@ view Axis(width: F64) {
     rx="4"
   />
   <path class="axis" d="M 0 {baseline} H {width}"/>
-  for rhythm in [40, 60, 70, 80, 90, 100, 120, 140, 240, 480] {
+  for rhythm in [40, 60, 70, 80, 90, 100, 120, 140, 300, 900] {
     x = along_strip(F64(rhythm)) * width
     <path class="axis" d="M {x} {baseline} v 4"/>
     <text class="tick" x={x} y={height - 3.0}>"{rhythm}"</text>

@@ -64,7 +64,9 @@ test "drumming on the arrow keys predicts the shortest chain" {
   tab.set_frame_rate(60)
   sway(tab, 720, 6)
   expect tab.texts(css("#prediction strong")) == ["Felix"]
-  expect tab.texts(css(".peak.rank-0")) == ["720"]
+
+  // A test waits in whole milliseconds, so the presses are really 83 ms apart.
+  expect tab.texts(css(".peak.rank-0")) == ["723"]
 }
 
 test "a changed chain moves its pin, and can take over the prediction" {
