@@ -1,10 +1,12 @@
-import test_tabs { becomes_true, css, wait }
+import test_tabs { BrowserTab, becomes_true, css, wait }
 import ./cast { Volunteer }
 import ./helpers {
   all_but_chain, drop, lean, numbers, open_busy_page, open_page, readings, sleepers,
 }
 
 with test_tabs
+
+const chosen_slider = "aside section:first-child input"
 
 test "swaying at the chosen volunteer's rhythm puts them to sleep" {
   tab = open_page()
@@ -53,6 +55,23 @@ test "each of the thirteen chains' sliders changes that chain alone, in mid-swin
   at_last = all_but_chain(tab, "own")
   tab.type("Her own chain", "70")
   expect drop(tab, "own") == 70.0 and all_but_chain(tab, "own") == at_last
+}
+
+// Slides a finger that's down to this share of the way along the chosen volunteer's slider.
+fn slide_to(tab: BrowserTab, share: F64) {
+  box = tab.bounding_box(css(chosen_slider))
+  tab.finger_move(css(chosen_slider), box.width * share, box.height / 2.0)
+}
+
+test "a finger on Edith's slider leaves Ada's chain alone, when another finger chooses Ada" {
+  tab = open_page()
+  tab.finger_down("Edith’s chain", 120.0, 8.0)
+  slide_to(tab, 1.0)
+  tab.finger_down(css("#stage"), 78.0, 500.0, finger: 2)
+  tab.finger_up(finger: 2)
+  slide_to(tab, 0.0)
+  tab.finger_up()
+  expect (drop(tab, "ada"), drop(tab, "edith")) == (63.0, 100.0)
 }
 
 test "a drooping cord catches a neighbor in length, and a taut one doesn't" {
