@@ -74,6 +74,30 @@ test "a finger on Edith's slider leaves Ada's chain alone, when another finger c
   expect (drop(tab, "ada"), drop(tab, "edith")) == (63.0, 100.0)
 }
 
+type AimBy = finger | list | experiment | starting_over
+
+test "a stroke of a slider changes no other chain, however her aim changes during it" {
+  set_time_limit(2m)
+  tab = open_page()
+  tab.type("Aim for", "Leon")
+  tab.finger_down("Leon’s chain", 120.0, 8.0)
+  slide_to(tab, 1.0)
+  expect drop(tab, "leon") == 100.0
+  match each(AimBy.finger, :list, :experiment, :starting_over) {
+    :finger => tab.finger_down(css("#stage"), 78.0, 500.0, finger: 2)
+    :list => tab.type("Aim for", "Cora")
+    :experiment => tab.press_in("All alike", "enter")
+    :starting_over => tab.press_in("Start over", "enter")
+  }
+
+  expect tab.value("Aim for") != "leon"
+  others = Volunteer.all.filter(who => who != :leon)
+  lengths = others.map(who => drop(tab, who.name))
+  slide_to(tab, 0.0)
+  tab.finger_up()
+  expect others.map(who => drop(tab, who.name)) == lengths
+}
+
 test "a drooping cord catches a neighbor in length, and a taut one doesn't" {
   tab = open_page()
   tab.type("Tightness", "1")
