@@ -49,7 +49,8 @@ view Subject() {
         for choice in Volunteer.all { <option value={choice.name}>{choice.title}</option> }
       </select>
     </div>
-    <ChainSlider label="{@who.title}’s chain" knot={@who.knot}/>
+    // Each volunteer gets a new slider, so that a stroke can't carry over to the next one's chain.
+    <ChainSlider key={@who} label="{@who.title}’s chain" knot={@who.knot}/>
     <button
       class="primary"
       on.click={theater.set_grip(:steady(chain.rhythm(theater.chosen_length)))}
