@@ -71,6 +71,23 @@ test "Space ends a drag, so that the next move doesn't snatch the watch back" {
   expect tab.is_disabled("Let go")
 }
 
+test "lifting a finger from the watch doesn't stop the steady sway that another has set" {
+  tab = open_page()
+  tab.finger_down(css("#stage"), 631.0, 190.0)
+  tab.type("Steady sway", "90")
+  tab.finger_up()
+  expect readings(tab)[1] == "90 swings a minute"
+}
+
+test "a pointer that's resting on a volunteer doesn't undo what their slider has set" {
+  tab = open_page()
+  point(tab, 78.0, 500.0)
+  tab.pointer_down()
+  tab.type("Ada’s chain", "30")
+  point(tab, 78.0, 501.0)
+  expect drop(tab, "ada") == 30.0
+}
+
 test "a press chooses a volunteer, and a drag changes their chain until it ends" {
   tab = open_page()
   point(tab, 78.0, 320.0)
