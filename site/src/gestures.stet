@@ -47,6 +47,11 @@ pub fn move(event: PointerEvent, plan: Layout) {
     none => identical(theater.running, old theater.running)
   }
 
+  // A pointer has no say over a hand that has let go, or is keeping a steady sway.
+  claim if (old theater.running).hand.grip is not :led(_) {
+    identical(theater.running.hand, (old theater.running).hand)
+  }
+
   claim identical(@drags, old @drags)
 
   drag = @drags.get(event.id) else return
@@ -64,8 +69,9 @@ fn dragged(length: Length, distance: F64) -> Length {
 }
 
 pub fn release(event: PointerEvent) {
-  claim if (old @drags).get(event.id) is some(:swaying) {
-    theater.running.differs_only_in_grip(old theater.running)
+  claim if (old @drags).get(event.id) is some(:swaying)
+      and (old theater.running).hand.grip is :led(_) {
+    theater.running.hand.grip is :open and theater.running.differs_only_in_grip(old theater.running)
   } else {
     identical(theater.running, old theater.running)
   }

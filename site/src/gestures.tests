@@ -1,4 +1,4 @@
-import test_tabs { becomes_true, css, wait }
+import test_tabs { BrowserTab, becomes_true, css, wait }
 import ./cast { Volunteer }
 import ./helpers {
   all_but_chain, drop, grab, lean, numbers, open_busy_page, open_page, point, readings, sleepers,
@@ -86,6 +86,35 @@ test "a pointer that's resting on a volunteer doesn't undo what their slider has
   tab.type("Ada’s chain", "30")
   point(tab, 78.0, 501.0)
   expect drop(tab, "ada") == 30.0
+}
+
+fn settings(tab: BrowserTab) -> List<Text> {
+  tab.texts(css("#caption, .reading")) + ["Ada hangs {drop(tab, "ada")}"]
+}
+
+test "whatever a control does during a drag, a tremor and a release leave it done" {
+  set_time_limit(2m)
+  x = each(600.0, 78.0)
+  tab = open_page()
+  tab.type("Aim for", "Ada")
+  point(tab, x, 500.0)
+  tab.pointer_down()
+  point(tab, x, 461.0)
+  buttons = tab.texts(css("button"))
+  sliders = ["Ada’s chain", "Steady sway", "Her own chain"]
+  expect buttons.size + sliders.size == 10
+  control = each(0..10)
+  if control < buttons.size {
+    tab.press_in(buttons[control], "enter")
+  } else {
+    tab.type(sliders[control - buttons.size], "90")
+  }
+
+  (as_set, was_open) = (settings(tab), tab.is_disabled("Let go"))
+  point(tab, x + 1.0, 461.0)
+  expect settings(tab) == as_set and tab.is_disabled("Let go") == was_open
+  tab.pointer_up()
+  expect settings(tab) == as_set
 }
 
 test "a press chooses a volunteer, and a drag changes their chain until it ends" {
