@@ -1,17 +1,32 @@
 // What the pointer and the keys do on the stage.
 import ./cast { Volunteer }
 import ./chain { Length, longest, shortest }
+import ./cord { Knot, middle }
 import ./hand { steady_width }
 import ./layout { Layout, Point, units_a_centimeter }
+import ./show { Show }
 import ./theater
 
 // A press can slip by this much and still only choose someone, without changing their chain.
 const slip = 8.0
 
-type Drag = swaying | adjusting(who: Volunteer, from_y: F64, from_length: Length)
+// `length` is what the drag has made of the chain so far.
+type Drag = swaying | adjusting(who: Volunteer, from_y: F64, from_length: Length, length: Length)
+
+spec fn Drag.knot(self) -> Knot {
+  if self is :adjusting(who, _, _, _) { who.knot } else { middle }
+}
 
 // Each pointer that's down has its own drag, so one finger can change a chain while another sways.
 var drags = Map<Int, Drag>()
+
+// A drag is over once a control has changed what it held, or it would undo that control's work.
+fn Drag.has_hold(self, show: Show) -> Bool {
+  match self {
+    :swaying => show.hand.grip is :led(_)
+    :adjusting(who, _, _, length) => show.watch_of(who).length == length
+  }
+}
 
 fn on_stage(event: PointerEvent, plan: Layout) -> Point {
   scale = plan.width / event.width
@@ -31,17 +46,34 @@ pub fn press(event: PointerEvent, plan: Layout) {
   knot = plan.knot_under(point, theater.running.cord)
   if Volunteer.all.first_where(who => who.knot == knot) is some(who) {
     theater.choose(who)
-    @drags[event.id] = :adjusting(who, point.y, theater.running.watch_of(who).length)
-  } else if not @drags.any((_, drag) => drag is :swaying) {
-    @drags[event.id] = :swaying
-    move(event, plan)
+    length = theater.running.watch_of(who).length
+    @drags[event.id] = :adjusting(who, point.y, length, length)
+  } else if not is_swaying() {
+    take_watch(event.id, point, plan)
   }
+}
+
+fn take_watch(id: Int, point: Point, plan: Layout) {
+  claim @drags.get(id) is some(:swaying) and theater.running.hand.grip is :led(_)
+  claim theater.running.differs_only_in_grip(old theater.running)
+
+  forget_sway()
+  @drags[id] = :swaying
+  lead_to(point, plan)
+}
+
+fn is_swaying() -> Bool {
+  Drag.swaying.has_hold(theater.running) and @drags.any((_, drag) => drag is :swaying)
+}
+
+fn lead_to(point: Point, plan: Layout) {
+  theater.set_grip(:led((point.x - plan.width / 2.0) / units_a_centimeter))
 }
 
 pub fn move(event: PointerEvent, plan: Layout) {
   // A drag that began on a volunteer changes only their chain, wherever the pointer goes.
   claim match (old @drags).get(event.id) {
-    some(:adjusting(who, _, _)) =>
+    some(:adjusting(who, _, _, _)) =>
       theater.running.differs_only_in_chain(old theater.running, who.knot)
     some(:swaying) => theater.running.differs_only_in_grip(old theater.running)
     none => identical(theater.running, old theater.running)
@@ -52,14 +84,25 @@ pub fn move(event: PointerEvent, plan: Layout) {
     identical(theater.running.hand, (old theater.running).hand)
   }
 
-  claim identical(@drags, old @drags)
+  // A move starts no drag, and never hands one over to another watch.
+  claim every id, drag in @drags {
+    (old @drags).get(id) is some(was) and was.knot() == drag.knot()
+  }
 
   drag = @drags.get(event.id) else return
+  if not drag.has_hold(theater.running) {
+    _ = @drags.swap_remove(event.id)
+    return
+  }
+
   point = on_stage(event, plan)
   match drag {
-    :swaying => theater.set_grip(:led((point.x - plan.width / 2.0) / units_a_centimeter))
-    :adjusting(who, from_y, from_length) =>
-      theater.set_length(who.knot, dragged(from_length, point.y - from_y))
+    :swaying => lead_to(point, plan)
+    :adjusting(who, from_y, from_length, _) => {
+      length = dragged(from_length, point.y - from_y)
+      @drags[event.id] = :adjusting(who, from_y, from_length, length)
+      theater.set_length(who.knot, length)
+    }
   }
 }
 
@@ -76,11 +119,14 @@ pub fn release(event: PointerEvent) {
     identical(theater.running, old theater.running)
   }
 
-  if @drags.swap_remove(event.id) is some(:swaying) { theater.set_grip(:open) }
+  drag = @drags.swap_remove(event.id) else return
+  if drag is :swaying and drag.has_hold(theater.running) { theater.set_grip(:open) }
 }
 
+fn forget_sway() { @drags.retain((_, drag) => drag is not :swaying) }
+
 fn let_go() {
-  @drags.retain((_, drag) => drag is not :swaying)
+  forget_sway()
   theater.set_grip(:open)
 }
 

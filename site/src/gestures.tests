@@ -97,9 +97,10 @@ test "whatever a control does during a drag, a tremor and a release leave it don
   x = each(600.0, 78.0)
   tab = open_page()
   tab.type("Aim for", "Ada")
-  point(tab, x, 500.0)
-  tab.pointer_down()
-  point(tab, x, 461.0)
+  tab.type("Steady sway", "70")
+  tab.finger_down(css("#stage"), x, 500.0)
+  tab.finger_move(css("#stage"), x, 461.0)
+  expect if x == 600.0 { readings(tab)[1] == "off" } else { drop(tab, "ada") == 53.0 }
   buttons = tab.texts(css("button"))
   sliders = ["Ada’s chain", "Steady sway", "Her own chain"]
   expect buttons.size + sliders.size == 10
@@ -111,9 +112,9 @@ test "whatever a control does during a drag, a tremor and a release leave it don
   }
 
   (as_set, was_open) = (settings(tab), tab.is_disabled("Let go"))
-  point(tab, x + 1.0, 461.0)
+  tab.finger_move(css("#stage"), x + 4.0, 461.0)
   expect settings(tab) == as_set and tab.is_disabled("Let go") == was_open
-  tab.pointer_up()
+  tab.finger_up()
   expect settings(tab) == as_set
 }
 
