@@ -14,6 +14,30 @@ test "a press on the gold watch takes it, even when it's in front of Felix's" {
   expect Layout.narrow.knot_under(center, cord) == middle
 }
 
+type Offset = Int where -22 <= it <= 22
+
+// The volunteers' watches are painted from left to right, and the larger gold one last.
+test "a press on any watch that shows is for that watch" (
+  plan: Layout,
+  length: chain.Length,
+  offsets: [Offset; knots],
+  nudge: (Offset, Offset),
+) {
+  var cord = Cord { watches: [Watch { length }; knots], tension: 6 }
+  for knot, offset in offsets { cord.watches[knot].offset = F64(offset) }
+  centers = plan.hang(cord).map(hanging => hanging.center())
+  for pressed in centers {
+    point = Point { x: pressed.x + F64(nudge.0), y: pressed.y + F64(nudge.1) }
+    var showing: Int? = none
+    for knot in [0, 1, 2, 3, 4, 5, 7, 8, 9, 10, 11, 12, 6] {
+      distance = (centers[knot].x - point.x).hypot(centers[knot].y - point.y)
+      if distance < if knot == 6 { 21.75 } else { 15.0 } { showing = knot }
+    }
+
+    if showing is some(knot) { expect plan.knot_under(point, cord) == knot }
+  }
+}
+
 // A tie goes to the lower knot, which the page calls the left.
 test "the knots are drawn in order, from the left" {
   for plan in Layout.all {
