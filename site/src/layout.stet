@@ -12,7 +12,11 @@ pub const units_a_centimeter = 3.1
 const sway_boost = 4.0
 const widest_sway = 14.0
 
-// A press this near the middle of a watch is on it.
+// The gold watch is drawn `gold_size` times as large as the others.
+pub const case_radius = 15.0
+pub const gold_size = 1.45
+
+// A press that's on no watch still counts for one whose middle is this near.
 const watch_margin = 22.0
 
 pub data Point { x: F64, y: F64 }
@@ -70,14 +74,24 @@ pub fn Hanging.center(self) -> Point {
 // Where the watch is when nothing moves.
 pub fn Hanging.home(self) -> Point { Point { ..@rest, y: @rest.y + @drop } }
 
+fn Hanging.distance_to(self, point: Point) -> F64 {
+  (@center().x - point.x).hypot(@center().y - point.y)
+}
+
 // The knot that a press is meant for. A watch under it wins, even one that has swung over a
 // neighbor, and otherwise it's the nearest column.
 pub fn Layout.knot_under(self, point: Point, cord: Cord) -> Knot {
   hangings = @hang(cord)
+
+  // The gold watch is drawn in front, and each of the others covers those to its left.
+  if hangings[middle].distance_to(point) < case_radius * gold_size { return middle }
+  for knot in reverse 0..knots {
+    if hangings[knot].distance_to(point) < case_radius { return knot }
+  }
+
   var nearest = middle
   for knot in 0..knots {
-    center = hangings[knot].center()
-    if (center.x - point.x).hypot(center.y - point.y) < watch_margin { return knot }
+    if hangings[knot].distance_to(point) < watch_margin { return knot }
     if (hangings[knot].rest.x - point.x).abs() < (hangings[nearest].rest.x - point.x).abs() {
       nearest = knot
     }

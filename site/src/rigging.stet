@@ -1,6 +1,6 @@
 // Drawings of the cord and the watches.
 import ./flow { Current }
-import ./layout { Hanging, Layout, Point, cord_top, units_a_centimeter }
+import ./layout { Hanging, Layout, Point, case_radius, cord_top, units_a_centimeter }
 import ./mind { wide_swing }
 
 const spark_speed = 70.0
@@ -36,7 +36,7 @@ pub view PocketWatch(hanging: Hanging, size: F64, color: Literal, ...g) {
     <circle class="knot" r="4.5"/>
     <g class="watch" transform="translate(0 {hanging.drop}) scale({size})">
       <circle class="bow" cy="-19" r="3.5"/>
-      <circle class="case" r="15" fill={color}/>
+      <circle class="case" r={case_radius} fill={color}/>
       <circle class="dial" r="11.5"/>
       <circle class="hours" r="9.3" pathLength="12"/>
       <path class="hands" d="M -4 -3.5 L 0 0 L 6 -4.5"/>

@@ -3,7 +3,7 @@ import ./cast { Volunteer }
 import ./cord { middle }
 import ./gestures
 import ./guide { Guide }
-import ./layout { Layout, floor, height }
+import ./layout { Layout, floor, gold_size, height }
 import ./looks
 import ./nameplates { Nameplate }
 import ./people { Sitter, Student }
@@ -58,7 +58,7 @@ pub view Stage(plan: Layout) {
       <PocketWatch id="watch-{who.name}" hanging={hanging} size={1.0} color={looks.of(who).color}/>
     }
     <Guide own={@hangings[middle]}/>
-    <PocketWatch id="watch-own" hanging={@hangings[middle]} size={1.45} color="#f0c767"/>
+    <PocketWatch id="watch-own" hanging={@hangings[middle]} size={gold_size} color="#f0c767"/>
     <rect
       class="handle"
       x={plan.width / 2.0 - plan.grip_margin()}
