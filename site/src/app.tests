@@ -63,6 +63,13 @@ test "the page fits a phone, where a finger sways the watch" {
   expect lean(tab, "own").is_near(14.0, 1.0)
 }
 
+// The stage takes every touch for itself, so only what's around it can scroll the page.
+test "the stage doesn't fill a phone that's on its side" {
+  tab = open_page()
+  tab.resize(667, 375)
+  expect tab.bounding_box(css("#stage")).height < 375.0
+}
+
 test "no run of clicks and keys makes the page panic" {
   set_time_limit(2m)
   open_page().run_random_steps(25)
