@@ -70,6 +70,22 @@ test "the stage doesn't fill a phone that's on its side" {
   expect tab.bounding_box(css("#stage")).height < 375.0
 }
 
+test "every screen shows the whole stage, and leaves a fifth of its height to scroll by" {
+  set_time_limit(2m)
+  tab = open_page()
+  for (short, long) in [(320, 568), (375, 667), (390, 844), (479, 640), (600, 960), (768, 1366)] {
+    for (width, height) in [(short, long), (long, short)] {
+      tab.resize(width, height)
+      box = tab.bounding_box(css("#stage"))
+      expect box.height <= 0.8 * F64(height) and not tab.overflows_horizontally(css("html"))
+
+      // A press is placed rightly only if the picture fills its box.
+      picture = numbers(tab, "#stage", "viewBox")
+      expect (box.width / box.height).is_near(picture[2] / picture[3], 0.01)
+    }
+  }
+}
+
 test "no run of clicks and keys makes the page panic" {
   set_time_limit(2m)
   open_page().run_random_steps(25)
