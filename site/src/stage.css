@@ -11,6 +11,10 @@
     repeating-linear-gradient(90deg, #3c0e20, #5c172b 1.6%, #671c31 2.3%, #4a1225 3.6%, #3c0e20 4.35%);
 }
 
+/* A touch on the stage can't scroll the page, so these keep it to 3/4 of the window's height. */
+#stage { max-width: 145svh; margin-inline: auto; }
+#stage.narrow { max-width: 89svh; }
+
 .boards { fill: #4a2c22; }
 .pool { fill: #ffdf9e2e; }
 .apron { fill: #1b0f18; }

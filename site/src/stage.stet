@@ -27,6 +27,7 @@ pub view Stage(plan: Layout) {
 
   <svg
     id="stage"
+    class.narrow={plan == :narrow}
     viewBox="0 0 {plan.width} {height}"
     role="application"
     aria-label="The stage. The left and right arrows sway the gold watch, and Space lets go."
