@@ -52,6 +52,19 @@ test "the arrow keys lead the watch, and Space lets it go" {
   expect becomes_true(1s, () => lean(tab, "own") < -15.0)
 }
 
+// The arrows sway so hard at this rhythm that Jonah nods off too.
+test "keys can sway gently enough to put Cora alone to sleep" {
+  set_time_limit(2m)
+  tab = open_page()
+  tab.focus(css("#stage"))
+  for swing in 0..65 {
+    tab.press(if swing % 2 == 0 { "3" } else { "7" })
+    wait(1m / 65)
+  }
+
+  expect sleepers(tab) == [:cora]
+}
+
 test "a second finger doesn't disturb the first, and an interrupted touch lets go" {
   tab = open_page()
   tab.finger_down(css("#stage"), 631.0, 190.0)
