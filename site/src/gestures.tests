@@ -65,6 +65,23 @@ test "keys can sway gently enough to put Cora alone to sleep" {
   expect sleepers(tab) == [:cora]
 }
 
+test "wherever a pointer can hold the watch, some key holds it within 3 cm" {
+  tab = open_page()
+  var offsets = List<F64>()
+  for key in ["left", "right", "1", "2", "3", "4", "5", "6", "7", "8", "9"] {
+    tab.press_in(css("#stage"), key)
+    wait(1s)
+    offsets.push(lean(tab, "own").to_radians() * drop(tab, "own"))
+  }
+
+  for wanted in -22..=22 {
+    expect offsets.any(offset => offset.is_near(F64(wanted), 3.0))
+  }
+
+  // The digits run from left to right, as they do on the keyboard.
+  for i in 3..offsets.size { expect offsets[i - 1] < offsets[i] }
+}
+
 test "a second finger doesn't disturb the first, and an interrupted touch lets go" {
   tab = open_page()
   tab.finger_down(css("#stage"), 631.0, 190.0)
