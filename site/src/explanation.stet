@@ -25,7 +25,9 @@ pub view Explanation() {
       <p>
         "Press a volunteer to aim for them, and drag them up or down to change their chain. If the wrong "
         "people keep dropping off, sway more gently or tighten the cord. With the stage focused, "
-        <kbd>"←"</kbd>" and "<kbd>"→"</kbd>" sway the watch, and "<kbd>"Space"</kbd>" lets go."
+        <kbd>"←"</kbd>" and "<kbd>"→"</kbd>" sway the watch, and "<kbd>"Space"</kbd>" lets go. "
+        <kbd>"1"</kbd>" to "<kbd>"9"</kbd>" take it from far left to far right, so "
+        <kbd>"4"</kbd>" and "<kbd>"6"</kbd>" sway it gently."
       </p>
     </section>
   </footer>

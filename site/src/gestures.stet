@@ -6,6 +6,7 @@ import ./hand { steady_width }
 import ./layout { Layout, Point, units_a_centimeter }
 import ./show { Show }
 import ./theater
+import ./watch { reach }
 
 // A press can slip by this much and still only choose someone, without changing their chain.
 const slip = 8.0
@@ -135,7 +136,7 @@ pub fn press_key(event: KeyEvent) {
   if obey_key(event.key) { event.prevent_default() }
 }
 
-// Returns false if the stage has no use for this key.
+// Returns false if the stage has no use for this key. The digits 1 to 9 span the hand's reach.
 fn obey_key(key: Str) -> Bool {
   claim theater.running.differs_only_in_grip(old theater.running)
 
@@ -143,7 +144,11 @@ fn obey_key(key: Str) -> Bool {
     "ArrowLeft" => theater.set_grip(:led(-steady_width))
     "ArrowRight" => theater.set_grip(:led(steady_width))
     " " | "Escape" => let_go()
-    else => return false
+    else => {
+      digit = key.to_int() else return false
+      if digit is not 1..=9 { return false }
+      theater.set_grip(:led(reach * F64(digit - 5) / 4.0))
+    }
   }
 
   true

@@ -30,7 +30,7 @@ pub view Stage(plan: Layout) {
     class.narrow={plan == :narrow}
     viewBox="0 0 {plan.width} {height}"
     role="application"
-    aria-label="The stage. The left and right arrows sway the gold watch, and Space lets go."
+    aria-label="The stage. The left and right arrows or the digits 1 to 9 sway the gold watch, and Space lets go."
     tabindex="0"
     on.pointerdown={gestures.press(event, plan)}
     on.pointermove={gestures.move(event, plan)}
