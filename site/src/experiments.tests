@@ -54,3 +54,10 @@ test "starting over puts back the chains and the cord" {
   tab.click("Start over")
   expect sleepers(tab).is_empty() and readings(tab) == at_first
 }
+
+test "starting over puts back the steady sway's slider" {
+  tab = open_page()
+  tab.type("Steady sway", "150")
+  tab.click("Start over")
+  expect tab.value("Steady sway") == "80"
+}
