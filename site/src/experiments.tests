@@ -61,3 +61,18 @@ test "starting over puts back the steady sway's slider" {
   tab.click("Start over")
   expect tab.value("Steady sway") == "80"
 }
+
+test "starting over gives the page as it opened, whatever was set" {
+  set_time_limit(2m)
+  tab = open_page()
+  at_first = tab.screen()
+  tab.click(Experiment.all[each(0..3)].title)
+  tab.type("Aim for", "Ada")
+  sliders = [("Ada’s chain", 20), ("Her own chain", 30), ("Tightness", 1), ("Steady sway", 134)]
+  expect tab.count(css("input")) == sliders.size
+  for (slider, value) in sliders { tab.type(slider, "{value}") }
+  wait(12s)
+  expect sleepers(tab).has(:ada)
+  tab.click("Start over")
+  expect tab.screen() == at_first
+}
