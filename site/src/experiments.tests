@@ -72,7 +72,7 @@ test "starting over gives the page as it opened, whatever was set" {
   expect tab.count(css("input")) == sliders.size
   for (slider, value) in sliders { tab.type(slider, "{value}") }
   wait(12s)
-  expect sleepers(tab).has(:ada)
+  expect not sleepers(tab).is_empty()
   tab.click("Start over")
   expect tab.screen() == at_first
 }

@@ -14,6 +14,7 @@ import ./watch { tick }
 const longest_frame = 0.25
 
 const first_choice = Volunteer.edith
+const first_tempo: Rhythm = 80
 
 pub var running = Show()
 pub var motion = Flow {}
@@ -22,7 +23,7 @@ pub var motion = Flow {}
 pub var chosen = first_choice
 
 // The rhythm of her latest steady sway.
-pub var tempo: Rhythm = 80
+pub var tempo = first_tempo
 
 // An experiment lasts until she changes something, since its caption may then be untrue.
 pub var experiment: Experiment? = none
@@ -97,6 +98,7 @@ pub fn start_over() {
   wake()
   @running = Show()
   @chosen = first_choice
+  @tempo = first_tempo
 }
 
 pub fn begin(next: Experiment) {
