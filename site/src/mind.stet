@@ -50,6 +50,11 @@ pub fn Mind.following(self, offset: F64) -> Mind {
     result.streak == @streak
   }
 
+  // No return to the middle is missed, so a narrow swing can't hide in a run of wide ones.
+  claim if @streak < swings_to_sleep and (offset <= 0.0 < @farthest or @farthest < 0.0 <= offset) {
+    result.streak == if @farthest.abs() >= wide_swing { @streak + 1 } else { 0 }
+  }
+
   // Nobody drops off early, or on a narrow swing.
   claim if result.is_asleep() and not @is_asleep() {
     @streak == swings_to_sleep - 1 and @farthest.abs() >= wide_swing

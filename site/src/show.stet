@@ -53,7 +53,7 @@ pub fn Show.mind_of(self, who: Volunteer) -> Mind { @minds[Int(who)] }
 pub fn Show.step(edit self, aim: Volunteer? = none) {
   // Nothing sways a volunteer but their own watch.
   claim every who: Volunteer {
-    identical(@mind_of(who), (old self).mind_of(who).following(@watch_of(who).offset))
+    identical(@mind_of(who), (old self).mind_of(who).following(@cord.watches[who.knot].offset))
   }
 
   // Each tick adds to the hand's record, and a watch that she's holding is where that says.
@@ -127,6 +127,13 @@ pub fn Show.set_tension(edit self, tension: Tension) {
 // An open hand closes on the watch wherever it has swung to.
 pub fn Show.set_grip(edit self, grip: Grip) {
   claim identical(@hand.grip, grip) and @differs_only_in_grip(old self)
+
+  // The hand jumps only to catch the watch. Any other jump would show up as a rhythm of its own.
+  claim if (old @hand).grip is :open and grip is not :open {
+    identical(@hand.offset, @cord.watches[middle].offset)
+  } else {
+    identical(@hand.offset, old @hand.offset)
+  }
 
   if @hand.grip is :open and grip is not :open { @hand.offset = @own_watch().offset }
   @hand.grip = grip
