@@ -16,6 +16,7 @@ import ./theater
 claim never uses Show.set_length except [controls.ChainSlider, gestures.move, Experiments]
 claim never uses Show.set_tension except [controls.TheCord, Experiments]
 claim never uses Show.wake except [controls.Sleepers, Experiments]
+claim never uses Show.new except [theater.opening_show, Experiments]
 
 var plan = plan_for_window()
 

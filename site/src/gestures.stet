@@ -46,12 +46,21 @@ pub fn press(event: PointerEvent, plan: Layout) {
   point = on_stage(event, plan)
   knot = plan.knot_under(point, theater.running.cord)
   if Volunteer.all.first_where(who => who.knot == knot) is some(who) {
-    theater.choose(who)
-    length = theater.running.watch_of(who).length
-    @drags[event.id] = :adjusting(who, point.y, length, length)
+    take_chain(event.id, who, point.y)
   } else if not is_swaying() {
     take_watch(event.id, point, plan)
   }
+}
+
+fn take_chain(id: Int, who: Volunteer, y: F64) {
+  // The drag is of the one who's chosen, and starts from their own length.
+  spec own = theater.running.cord.watches[who.knot].length
+  claim theater.chosen == who and identical(@drags.get(id), some(Drag.adjusting(who, y, own, own)))
+  claim identical(theater.running, old theater.running)
+
+  theater.choose(who)
+  length = theater.running.watch_of(who).length
+  @drags[id] = :adjusting(who, y, length, length)
 }
 
 fn take_watch(id: Int, point: Point, plan: Layout) {

@@ -112,6 +112,12 @@ pub spec fn Show.differs_only_in_grip(self, earlier: Show) -> Bool {
     and @nods == earlier.nods
 }
 
+pub spec fn Show.has_settings_of(self, earlier: Show) -> Bool {
+  @cord.tension == earlier.cord.tension and every knot in 0..knots {
+    @cord.watches[knot].length == earlier.cord.watches[knot].length
+  }
+}
+
 pub fn Show.set_length(edit self, knot: Knot, length: Length) {
   claim @cord.watches[knot].length == length and @differs_only_in_chain(old self, knot)
 

@@ -16,7 +16,10 @@ const longest_frame = 0.25
 const first_choice = Volunteer.edith
 const first_tempo: Rhythm = 80
 
-pub var running = Show()
+// Only the page's first show comes from here, so that a claim can say who may start another.
+fn opening_show() -> Show { Show() }
+
+pub var running = opening_show()
 pub var motion = Flow {}
 
 // This is who she's aiming for, and whose chain the controls change.
@@ -54,6 +57,14 @@ task keep_time {
 }
 
 fn step() {
+  // The page's tick is one tick of the show that was running.
+  claim @running.has_settings_of(old @running)
+  claim identical(@running.hand.path, (old @running).hand.path + [@running.hand.offset])
+  claim every who: Volunteer {
+    offset = @running.cord.watches[who.knot].offset
+    identical(@running.mind_of(who), (old @running).mind_of(who).following(offset))
+  }
+
   @running.step(aim: if @experiment is none { @chosen } else { none })
   @motion.observe(@running.cord)
   @guide_phase += chain.pace(@chosen_length) * tick
@@ -89,6 +100,9 @@ pub fn set_tension(tension: Tension) {
 }
 
 pub fn wake() {
+  claim @running.has_settings_of(old @running)
+  claim every who: Volunteer { @running.mind_of(who).streak == 0 }
+
   @running.wake()
   @motion = Flow {}
   @experiment = none
