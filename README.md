@@ -11,6 +11,8 @@ its rhythms, and predicts who will nod off.
 - **Aim** by pressing a volunteer, and drag them up or down to change their chain.
 - The panel changes any chain, tightens the cord, keeps a steady sway for you and wakes everyone.
   The buttons at the top set up three experiments, each on a fresh stage.
+- A drag ends if a control changes what it holds, and a stroke of a volunteer's slider ends if her
+  aim changes.
 
 It's written in Stet, whose pages are experimental, and has been tried only in Chromium.
 
@@ -18,13 +20,29 @@ It's written in Stet, whose pages are experimental, and has been tried only in C
     stet test           # some of the tests need Chromium
     stet prove
 
+## Open questions
+
+The spec doesn't settle these. Each says what the page does now, and then what it could do.
+
+1. **Is one pull a rhythm?** A single move to one side reads as the slowest rhythm, so the longest
+   chain is predicted as "a long shot". "Back and forth" names Jonah for a few seconds, though it's
+   Iris who sleeps. It could predict nobody until the hand has gone to and fro.
+2. **Should a sleeper still be predicted?** They are. It could name the best match who's awake.
+3. **Should the chains and the tension be kept?** A reload, an experiment or "Start over" loses them,
+   with no warning or undo. The browser could store them.
+4. **Does her aim count during an experiment?** Whoever nods off counts as meant, even if she has
+   since chosen someone else, and the caption then says "just as she meant". Choosing someone could
+   end the experiment.
+5. **Should the strip say when a sway is too weak to work?** With the tightest cord and her own chain
+   at 100 cm, "Sway at Edith’s rhythm" predicts Edith, who is still awake four minutes later. So it
+   is with five others. It could call those long shots too.
+
 ## The rules
 
 **The predicted sleeper is the one whose chain best matches the strongest rhythm in the hand's
 recent movement.** Recent means the last 8 seconds, of which the middle counts most. Rhythms are
 whole swings a minute, from 30 to 1200, and one that moves the hand by under a centimeter predicts
 nobody. The best match is the smallest difference in swings a minute, and a tie goes to the left.
-Someone who is already asleep can still be predicted.
 
 - Proved, in hand.stet and show.stet: the hand's record holds just the last 8 seconds of where it
   has been, evenly sampled and in order. Those are the show's seconds, which are counted in ticks.
@@ -40,12 +58,13 @@ middle and back, and is wide if it reaches 9 cm. A narrow one starts the count a
 stays asleep until everyone is woken or the stage is set afresh.
 
 - Proved, in mind.stet and show.stet: at each tick a volunteer follows their own watch alone, their
-  count changes only when a swing ends, and each swing is measured afresh. Over any history of
-  swings, they're asleep exactly if it has a full run of wide ones. Within a show, only time and
-  waking change a count, and only waking ends a sleep.
+  count changes only when a swing ends, every return to the middle ends one, and each is measured
+  afresh. Over any history of swings, their count is full exactly if it has a full run of wide ones.
+  Within a show, only time and waking change a count, and only waking ends a sleep.
+- Proved, in theater.stet: each of the page's ticks moves every count on by just that rule.
 - Proved, in show.stet: the list that the tally and the caption come from names each sleeper once,
   and nobody who's awake. A new sleeper goes at its end.
-- Only tested: the numbers ten and 9 cm, and that every return to the middle ends a swing.
+- Only tested: the numbers ten and 9 cm, and that a full count is shown as sleep.
 
 **Changing one chain never resets the others.**
 
@@ -54,17 +73,22 @@ stays asleep until everyone is woken or the stage is set afresh.
   were. The changed watch keeps its motion too.
 - Proved, in gestures.stet: dragging a volunteer can change only their chain, and pressing or
   releasing them changes nothing in the show. Swaying, by pointer or keys, sets no chain or count.
+  A drag starts from that volunteer's own length. Moving or releasing a pointer never disturbs a
+  steady sway or an open hand, and releasing the one that leads the watch lets go.
 - Proved or checked by the compiler, in app.stet, stage.stet and controls.stet, for every handler:
-  apart from the buttons at the top, only a drag or a chain's slider sets a chain. A slider sets only
-  the chain that it was drawn for. Neither it nor the stage wakes anyone, sets the tension or makes a
-  new show. These claims name the show's methods, so a new method needs adding to them.
-- Only tested: that the gestures and sliders do anything at all, whom a press picks, and the length
-  that a drag gives.
+  apart from the buttons at the top, nothing makes a new show, and only a drag or a chain's slider
+  sets a chain. A slider sets only the chain that it's drawn for. Neither it nor the stage wakes
+  anyone or sets the tension. These claims name the show's methods, so a new method needs adding to
+  them, and theater.stet could get round them by calling `opening_show` again.
+- Only tested: that a press, a drag, a key or a slider does anything at all, whom a press picks, the
+  length that a drag gives, that a chain's drag ends when a control sets that chain, and that one
+  stroke of a slider stays with one chain.
 
 **Waking everyone stills the stage, and keeps her settings.**
 
 - Proved, in show.stet: every count is zero, every watch hangs still, the hand is open and its record
   is blank. The chains and the cord's tension are as they were.
+- Proved, in theater.stet: the page's waking zeroes every count, and keeps those settings.
 
 The proofs about handlers rely on Stet's model of a page, which is experimental. The motion itself
 is only tested. So is the rest of the page: that its controls call these rules with the right
