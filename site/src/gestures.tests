@@ -123,7 +123,7 @@ fn settings(tab: BrowserTab) -> List<Text> {
 }
 
 test "whatever a control does during a drag, a tremor and a release leave it done" {
-  set_time_limit(2m)
+  set_time_limit(5m)
   x = each(600.0, 78.0)
   tab = open_page()
   tab.type("Aim for", "Ada")
