@@ -10,7 +10,8 @@ its rhythms, and predicts who will nod off.
 - **Let go** by releasing the pointer or pressing Space, and watch the motion pass back and forth.
 - **Aim** by pressing a volunteer, and drag them up or down to change their chain.
 - The panel changes any chain, tightens the cord, keeps a steady sway for you and wakes everyone.
-  The buttons at the top set up three experiments, each on a fresh stage.
+  It says that a chain's rhythm is in swings a minute, to a screen reader too.
+- The buttons at the top set up three experiments, each on a fresh stage.
 - A drag ends if a control changes what it holds, and a stroke of a volunteer's slider ends if her
   aim changes.
 
@@ -20,29 +21,18 @@ It's written in Stet, whose pages are experimental, and has been tried only in C
     stet test           # some of the tests need Chromium
     stet prove
 
-## Open questions
-
-The spec doesn't settle these. Each says what the page does now, and then what it could do.
-
-1. **Is one pull a rhythm?** A single move to one side reads as the slowest rhythm, so the longest
-   chain is predicted as "a long shot". "Back and forth" names Jonah for a few seconds, though it's
-   Iris who sleeps. It could predict nobody until the hand has gone to and fro.
-2. **Should a sleeper still be predicted?** They are. It could name the best match who's awake.
-3. **Should the chains and the tension be kept?** A reload, an experiment or "Start over" loses them,
-   with no warning or undo. The browser could store them.
-4. **Does her aim count during an experiment?** Whoever nods off counts as meant, even if she has
-   since chosen someone else, and the caption then says "just as she meant". Choosing someone could
-   end the experiment.
-5. **Should the strip say when a sway is too weak to work?** With the tightest cord and her own chain
-   at 100 cm, "Sway at Edith’s rhythm" predicts Edith, who is still awake four minutes later. So it
-   is with five others. It could call those long shots too.
-
 ## The rules
 
 **The predicted sleeper is the one whose chain best matches the strongest rhythm in the hand's
 recent movement.** Recent means the last 8 seconds, of which the middle counts most. Rhythms are
-whole swings a minute, from 30 to 1200, and one that moves the hand by under a centimeter predicts
-nobody. The best match is the smallest difference in swings a minute, and a tie goes to the left.
+whole swings a minute, from 30 to 1200, and the chart draws them all. The best match is the smallest
+difference in swings a minute, and a tie goes to the left.
+
+Nobody is predicted if the strongest rhythm moves the hand by under a centimeter, when the strip says
+that her hand has no rhythm, or else if it's under 40 swings a minute, when the strip says that her
+hand is only drifting. A weaker rhythm never stands in for it, and of two equally strong ones the
+slower counts. The best match is predicted even if they're asleep. Their name is then followed by
+"(already asleep)", which takes the place of "(a long shot)".
 
 - Proved, in hand.stet and show.stet: the hand's record holds just the last 8 seconds of where it
   has been, evenly sampled and in order. Those are the show's seconds, which are counted in ticks.
@@ -84,6 +74,12 @@ stays asleep until everyone is woken or the stage is set afresh.
   length that a drag gives, that a chain's drag ends when a control sets that chain, and that one
   stroke of a slider stays with one chain.
 
+**A nod is judged by her aim at that moment.** During an experiment, whoever nods off counts as
+meant. Choosing a different volunteer, in the list or on the stage, ends the experiment, and earlier
+nods stay meant. Choosing the one she's already aiming for ends nothing.
+
+**Choosing someone never moves a watch or her hand, and never changes a chain or a count.**
+
 **Waking everyone stills the stage, and keeps her settings.**
 
 - Proved, in show.stet: every count is zero, every watch hangs still, the hand is open and its record
@@ -94,6 +90,14 @@ The proofs about handlers rely on Stet's model of a page, which is experimental.
 is only tested. So is the rest of the page: that its controls call these rules with the right
 values, and that its words and drawings show their answers. No rule is left to a check at run time,
 though some indexes and sums are, and that the page never panics is only tested.
+
+## Limits
+
+- A real sway that's slower than 40 swings a minute predicts nobody, just as a pull or a stop does.
+- The prediction says who matches best, and not that the sway is strong enough. On a very tight cord
+  that person may stay awake.
+- A reload, an experiment and "Start over" each give a fresh stage. Her chains and the cord's tension
+  aren't stored.
 
 ## The model
 
