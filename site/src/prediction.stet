@@ -5,7 +5,14 @@ import ./chain { Length, Rhythm }
 import ./cord { Cord }
 import ./spectrum { Spectrum }
 
-pub data Prediction { sleeper: Volunteer, rhythm: Rhythm }
+// A hand that only shifts or stops shows up as a rhythm that's slower than this.
+const slowest_sway: Rhythm = 40
+
+pub type Prediction = too_faint | drifting | matched(sleeper: Volunteer, rhythm: Rhythm)
+
+pub fn Prediction.sleeper(self) -> Volunteer? {
+  if self is :matched(who, _) { who } else { none }
+}
 
 // The pendulum's law: one swing takes pi * sqrt(length / gravity) seconds.
 spec fn true_rhythm(length: Length) -> F64 { 60.0 / (pi * (F64(length) / 981.0).sqrt()) }
@@ -50,18 +57,22 @@ fn miss(cord: Cord, who: Volunteer, rhythm: Rhythm) -> F64 {
   mismatch(cord.watches[who.knot].length, rhythm)
 }
 
-pub fn predict(rhythms: Spectrum, cord: Cord) -> Prediction? {
-  claim (result is none) == every rhythm: Rhythm { rhythms.strength(rhythm) < spectrum.faintest }
-  claim if result is some(found) {
-    every rhythm: Rhythm { rhythms.strength(rhythm) <= rhythms.strength(found.rhythm) }
+spec fn is_strongest(rhythm: Rhythm, rhythms: Spectrum) -> Bool {
+  every other: Rhythm { rhythms.strength(other) <= rhythms.strength(rhythm) }
+}
+
+pub fn predict(rhythms: Spectrum, cord: Cord) -> Prediction {
+  spec is_faint = every rhythm: Rhythm { rhythms.strength(rhythm) < spectrum.faintest }
+  spec is_slow = any rhythm: Rhythm { rhythm < 40 and is_strongest(rhythm, rhythms) }
+  claim (result is :too_faint) == is_faint
+  claim (result is :drifting) == (is_slow and not is_faint)
+
+  // A weaker rhythm never stands in for the strongest of all.
+  claim if result is :matched(_, rhythm) { rhythm >= 40 and is_strongest(rhythm, rhythms) }
+  claim if result is :matched(sleeper, rhythm) {
+    every who: Volunteer { who == sleeper or beats(sleeper, who, cord, rhythm) }
   }
 
-  claim if result is some(found) {
-    every who: Volunteer {
-      who == found.sleeper or beats(found.sleeper, who, cord, found.rhythm)
-    }
-  }
-
-  rhythm = try rhythms.strongest()
-  Prediction { sleeper: best_match(cord, rhythm), rhythm }
+  rhythm = rhythms.strongest() else return :too_faint
+  if rhythm < slowest_sway { :drifting } else { :matched(best_match(cord, rhythm), rhythm) }
 }

@@ -1,6 +1,7 @@
 import math { pi }
 import ./chain { fastest, longest, shortest, slowest }
 import ./cord { knots, middle }
+import ./hand
 import ./watch { Watch }
 
 fn all_of_length(length: Length) -> Cord { Cord { watches: [Watch { length }; knots], tension: 5 } }
@@ -31,4 +32,23 @@ test "of twelve equal chains the leftmost is predicted, even if the student's ma
   var cord = all_of_length(100)
   cord.watches[middle].length = 25
   expect best_match(cord, 120) == :ada
+}
+
+// What equal chains make of just these rhythms, each with its width in millimeters.
+fn predict_from(widths: [(Rhythm, Int)]) -> Prediction {
+  var rhythms = spectrum.analyze([0.0; hand.trace_size])
+  for (rhythm, width) in widths {
+    rhythms.strengths[rhythm - slowest] = width * spectrum.units_a_centimeter / 10
+  }
+
+  predict(rhythms, all_of_length(55))
+}
+
+test predict_from {
+  [(39, 9)]            => :too_faint
+  [(39, 10)]           => :drifting
+  [(40, 10)]           => :matched(:ada, 40)
+  [(30, 81), (81, 80)] => :drifting
+  [(30, 80), (81, 80)] => :drifting
+  [(30, 79), (81, 80)] => :matched(:ada, 81)
 }

@@ -10,7 +10,7 @@ fn sleepers(show: Show) -> List<Volunteer> {
   Volunteer.all.filter(who => show.mind_of(who).is_asleep())
 }
 
-fn predicted(show: Show) -> Volunteer? { predict(analyze(show.hand.trace), show.cord)?.sleeper }
+fn predicted(show: Show) -> Volunteer? { predict(analyze(show.hand.trace), show.cord).sleeper() }
 
 fn swayed_at(rhythm: chain.Rhythm, seconds: Int) -> Show {
   var show = Show()
@@ -30,8 +30,12 @@ test "each volunteer's own rhythm predicts them, and puts them alone to sleep" {
 test "a rhythm that no chain has predicts the nearest" {
   expect predicted(swayed_at(83, 9)) == :edith
   expect predicted(swayed_at(84, 9)) == :leon
-  expect predicted(swayed_at(35, 9)) == :jonah
+  expect predicted(swayed_at(40, 9)) == :jonah
   expect predicted(swayed_at(400, 9)) == :felix
+}
+
+test "a real sway that's slower than 40 predicts nobody" {
+  for rhythm in 30..40 { expect predicted(swayed_at(rhythm, 9)) is none }
 }
 
 // Jerks the hand from side to side for eight seconds, as the arrow keys do.

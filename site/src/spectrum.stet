@@ -67,12 +67,13 @@ pub fn Spectrum.wave(self, rhythm: Rhythm) -> Wave {
   Wave { rhythm, width, phase: @phases[rhythm - slowest] }
 }
 
-// The strongest rhythm, or none if the hand has been all but still.
+// The strongest rhythm, or none if the hand has been all but still. A tie goes to the slower.
 pub fn Spectrum.strongest(self) -> Rhythm? {
   claim match result {
     some(best) => {
       @strength(best) >= faintest
         and every rhythm in slowest..=fastest { @strength(rhythm) <= @strength(best) }
+        and every slower in slowest..best { @strength(slower) < @strength(best) }
     }
     none => every rhythm in slowest..=fastest { @strength(rhythm) < faintest }
   }

@@ -1,11 +1,10 @@
 // The strip under the stage, which breaks the hand's movement into rhythms and names the sleeper.
 import ./cast { Volunteer }
-import ./chain { fastest, slowest }
+import ./chain { Rhythm, fastest, slowest }
 import ./hand { recent_seconds }
 import ./layout { Layout, Point }
 import ./looks
 import ./plot { along_strip, band_end, band_start }
-import ./prediction { Prediction }
 import ./spectrum { Spectrum, Wave }
 import ./theater
 
@@ -32,23 +31,22 @@ pub view Strip(plan: Layout) {
       <Rhythms peaks={@main_peaks} width={if plan == :wide { 640.0 } else { 370.0 }}/>
     </div>
     <p id="prediction">
-      if theater.predicted is some(predicted) {
-        <Verdict predicted={predicted}/>
-      } else {
-        "Her hand has no rhythm, so nobody is predicted."
+      match theater.predicted {
+        :too_faint => "Her hand has no rhythm, so nobody is predicted."
+        :drifting => "Her hand is only drifting, so nobody is predicted."
+        :matched(who, rhythm) => <Verdict who={who} rhythm={rhythm}/>
       }
     </p>
   </section>
 }
 
-view Verdict(predicted: Prediction) {
-  live who = predicted.sleeper
-  live own = chain.rhythm(theater.running.watch_of(@who).length)
+view Verdict(who: Volunteer, rhythm: Rhythm) {
+  live own = chain.rhythm(theater.running.watch_of(who).length)
 
   "Predicted sleeper: "
-  <strong style.color={looks.of(@who).color}>{@who.title}</strong>
-  if (predicted.rhythm - @own).abs() > @own / 10 { " (a long shot)" }
-  ". The strongest rhythm is {predicted.rhythm}, and the nearest chain prefers {@own}."
+  <strong style.color={looks.of(who).color}>{who.title}</strong>
+  if (rhythm - @own).abs() > @own / 10 { " (a long shot)" }
+  ". The strongest rhythm is {rhythm}, and the nearest chain prefers {@own}."
 }
 
 // The hand's trace, and under it the two strongest of the plain waves that add up to it.
@@ -141,7 +139,7 @@ view Pin(who: Volunteer, x: F64, y: F64) {
   <g
     id="pin-{who.name}"
     class="pin"
-    class.predicted={theater.predicted?.sleeper == who}
+    class.predicted={theater.predicted.sleeper() == who}
     style.color={looks.of(who).color}
   >
     <path d="M {x} {y} V {baseline}"/>

@@ -1,9 +1,10 @@
-import test_tabs { css, wait }
-import ./helpers { numbers, open_page, sway }
+import test_tabs { becomes_true, css, wait }
+import ./helpers { numbers, open_page, sleepers, sway }
 
 with test_tabs
 
 const nobody = "Her hand has no rhythm, so nobody is predicted."
+const drifting = "Her hand is only drifting, so nobody is predicted."
 
 test "the strip names the sleeper while she sways, and nobody before or after" {
   tab = open_page()
@@ -21,6 +22,55 @@ test "the strip names the sleeper while she sways, and nobody before or after" {
   wait(8s)
   expect tab.texts(css("#prediction")) == [nobody]
   expect tab.count(css(".peak")) == 0 and tab.count(css(".pin.predicted")) == 0
+}
+
+test "the one pull of Back and forth never predicts anyone" {
+  tab = open_page()
+  tab.click("Back and forth")
+  always(
+    () => tab.count(css("#prediction strong, .predicted")) == 0,
+    () => {
+      wait(4s)
+      expect tab.texts(css("#prediction")) == [drifting]
+      wait(16s)
+    },
+  )
+
+  expect tab.texts(css("#prediction")) == [nobody] and sleepers(tab) == [:iris]
+}
+
+test "one press of an arrow is a drift, which the chart still draws" {
+  tab = open_page()
+  tab.press_in(css("#stage"), "right")
+  wait(4s)
+  expect tab.texts(css("#prediction")) == [drifting]
+  expect tab.texts(css(".peak.rank-0")) == ["30"]
+}
+
+test "letting go at the end of a swing drifts, and never predicts Jonah" {
+  tab = open_page()
+  tab.click("Sway at Edith’s rhythm")
+  wait(10.1s)
+  tab.click("Let go")
+  always(
+    () => not tab.has_text(css("#prediction"), "Jonah"),
+    () => {
+      expect becomes_true(8s, () => tab.texts(css("#prediction")) == [drifting])
+      expect becomes_true(8s, () => tab.texts(css("#prediction")) == [nobody])
+    },
+  )
+}
+
+test "arrows at 40 a minute are a rhythm, and any slower are a drift" {
+  jonah = "Predicted sleeper: Jonah (a long shot). The strongest rhythm is 40, and the nearest chain prefers 61."
+  (pause, sentence) = each((1.5s, jonah), (1.6s, drifting))
+  tab = open_page()
+  for swing in 0..8 {
+    tab.press_in(css("#stage"), if swing % 2 == 0 { "right" } else { "left" })
+    wait(min(pause, 12s - pause * swing))
+  }
+
+  expect tab.texts(css("#prediction")) == [sentence]
 }
 
 // Dev's 36 cm chain prefers 99.7, and 100 is at 640 * (0.07 + 0.78 * ln(100/56) / ln(150/56)).
