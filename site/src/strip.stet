@@ -45,7 +45,11 @@ view Verdict(who: Volunteer, rhythm: Rhythm) {
 
   "Predicted sleeper: "
   <strong style.color={looks.of(who).color}>{who.title}</strong>
-  if (rhythm - @own).abs() > @own / 10 { " (a long shot)" }
+  if theater.running.mind_of(who).is_asleep() {
+    " (already asleep)"
+  } else if (rhythm - @own).abs() > @own / 10 {
+    " (a long shot)"
+  }
   ". The strongest rhythm is {rhythm}, and the nearest chain prefers {@own}."
 }
 

@@ -109,6 +109,31 @@ test "a rhythm that's far from every chain is called a long shot" {
   expect tab.has_text(css("#prediction"), "Felix (a long shot). The strongest rhythm is 200,")
 }
 
+test "the best match is still predicted in their sleep, and is said to be asleep" {
+  figures = "The strongest rhythm is 81, and the nearest chain prefers 81."
+  tab = open_page()
+  tab.click("Sway at Edith’s rhythm")
+  wait(10s)
+  expect tab.texts(css("#prediction")) == ["Predicted sleeper: Edith. {figures}"]
+  wait(15s)
+  expect tab.texts(css("#prediction")) == ["Predicted sleeper: Edith (already asleep). {figures}"]
+
+  // It's Ada's own sleep that counts, and not that of whoever is aimed for.
+  tab.type("Aim for", "Ada")
+  tab.type("Ada’s chain", "55")
+  tab.type("Aim for", "Edith")
+  expect tab.texts(css("#prediction")) == ["Predicted sleeper: Ada. {figures}"]
+}
+
+test "a sleeper isn't called a long shot" {
+  tab = open_page()
+  tab.type("Steady sway", "134")
+  expect becomes_true(25s, () => sleepers(tab) == [:felix])
+  tab.type("Steady sway", "160")
+  wait(9s)
+  expect tab.has_text(css("#prediction"), "Felix (already asleep). The strongest rhythm is 160,")
+}
+
 test "drumming on the arrow keys predicts the shortest chain" {
   tab = open_page()
   tab.set_frame_rate(60)
