@@ -131,9 +131,9 @@ view ChainSlider(label: Str, knot: Knot) {
   claim before Show.new() { false }
 
   live length = theater.running.cord.watches[knot].length
-  live reading = "{@length} cm, prefers {chain.rhythm(@length)}"
+  live reading = "{@length} cm, prefers {chain.rhythm(@length)} swings a minute"
 
-  <Setting label={label} reading={@reading}>
+  <Setting label={label} reading={@reading} is_stacked={true}>
     <input
       type="range"
       aria-label={label}
@@ -146,9 +146,11 @@ view ChainSlider(label: Str, knot: Knot) {
   </Setting>
 }
 
-view Setting(label: Str, reading: Str, children: view()) {
+view Setting(label: Str, reading: Str, children: view(), is_stacked: Bool = false) {
   <label>
-    <span class="spread">{label} <small class="reading">{reading}</small></span>
+    <span class="spread" class.stacked={is_stacked}>
+      {label} <small class="reading">{reading}</small>
+    </span>
     children()
   </label>
 }

@@ -12,10 +12,20 @@ test "swaying at the chosen volunteer's rhythm puts them to sleep" {
   tab = open_page()
   tab.type("Aim for", "Kiko")
   tab.click("Sway at Kiko’s rhythm")
-  expect readings(tab)
-    == ["31 cm, prefers 107", "107 swings a minute", "41 cm, prefers 93", "slack: a few answer"]
+  expect readings(tab) == [
+    "31 cm, prefers 107 swings a minute",
+    "107 swings a minute",
+    "41 cm, prefers 93 swings a minute",
+    "slack: a few answer",
+  ]
   wait(25s)
   expect sleepers(tab) == [:kiko]
+}
+
+test "a screen reader hears each chain's rhythm in swings a minute" {
+  tab = open_page()
+  expect tab.attribute("Edith’s chain", "aria-valuetext") == "55 cm, prefers 81 swings a minute"
+  expect tab.attribute("Her own chain", "aria-valuetext") == "41 cm, prefers 93 swings a minute"
 }
 
 test "a shortened chain is drawn shorter, and answers a faster rhythm" {
@@ -122,7 +132,7 @@ test "waking everyone stills the watches, and keeps the chains" {
   tab.click("Wake everyone")
   wait(2s)
   expect sleepers(tab).is_empty() and lean(tab, "edith") == 0.0
-  expect readings(tab)[..2] == ["56 cm, prefers 80", "off"]
+  expect readings(tab)[..2] == ["56 cm, prefers 80 swings a minute", "off"]
 }
 
 test "waking everyone keeps the cord's tension, and leaves nothing swinging or predicted" {

@@ -159,7 +159,7 @@ test "a press chooses a volunteer, and a drag changes their chain until it ends"
   point(tab, 300.0, 10.0)
   tab.pointer_up()
   point(tab, 78.0, 400.0)
-  expect readings(tab)[0] == "18 cm, prefers 141"
+  expect readings(tab)[0] == "18 cm, prefers 141 swings a minute"
 }
 
 test "choosing a volunteer doesn't stop a steady sway" {
@@ -168,7 +168,7 @@ test "choosing a volunteer doesn't stop a steady sway" {
   point(tab, 78.0, 320.0)
   tab.pointer_down()
   tab.pointer_up()
-  expect readings(tab)[..2] == ["63 cm, prefers 75", "90 swings a minute"]
+  expect readings(tab)[..2] == ["63 cm, prefers 75 swings a minute", "90 swings a minute"]
 }
 
 test "dragging a volunteer disturbs no swing, count or sleeper, not even their own" {
