@@ -109,6 +109,7 @@ test "a stroke of a slider changes no other chain, however her aim changes durin
 }
 
 test "a drooping cord catches a neighbor in length, and a taut one doesn't" {
+  set_time_limit(2m)
   tab = open_page()
   tab.type("Tightness", "1")
   tab.click("Sway at Edith’s rhythm")

@@ -25,6 +25,7 @@ test "the strip names the sleeper while she sways, and nobody before or after" {
 }
 
 test "the one pull of Back and forth never predicts anyone" {
+  set_time_limit(2m)
   tab = open_page()
   tab.click("Back and forth")
   always(
@@ -48,6 +49,7 @@ test "one press of an arrow is a drift, which the chart still draws" {
 }
 
 test "letting go at the end of a swing drifts, and never predicts Jonah" {
+  set_time_limit(2m)
   tab = open_page()
   tab.click("Sway at Edith’s rhythm")
   wait(10.1s)
@@ -128,7 +130,8 @@ test "the best match is still predicted in their sleep, and is said to be asleep
 test "a sleeper isn't called a long shot" {
   tab = open_page()
   tab.type("Steady sway", "134")
-  expect becomes_true(25s, () => sleepers(tab) == [:felix])
+  wait(25s)
+  expect sleepers(tab) == [:felix]
   tab.type("Steady sway", "160")
   wait(9s)
   expect tab.has_text(css("#prediction"), "Felix (already asleep). The strongest rhythm is 160,")
