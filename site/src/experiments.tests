@@ -1,7 +1,9 @@
-import test_tabs { becomes_true, css, wait }
+import test_tabs { BrowserTab, becomes_true, css, wait }
 import ./helpers { open_page, readings, sleepers, widest_lean }
 
 with test_tabs
+
+fn pressed(tab: BrowserTab) -> List<Text> { tab.texts(css("[aria-pressed=true]")) }
 
 test "Iris's watch takes her motion, and hands it back" {
   tab = open_page()
@@ -43,6 +45,19 @@ test "whoever nods off during an experiment counts as meant" {
   wait(30s)
   tab.click("Let go")
   expect tab.texts(css("#caption")) == ["The whole row is asleep, 12 of them on purpose."]
+}
+
+test "choosing Basil ends Back and forth, so Iris's nod is a mistake" {
+  tab = open_page()
+  tab.click("Back and forth")
+  expect pressed(tab) == ["Back and forth"]
+  tab.type("Aim for", "Basil")
+  expect pressed(tab).is_empty()
+  wait(20s)
+  oops = "Oops! Iris nodded off, and she was aiming for Basil."
+  expect tab.texts(css("#caption, #tally")) == [oops, "1 of 12 asleep"]
+  tab.type("Tightness", "5")
+  expect tab.texts(css("#caption")) == [oops]
 }
 
 test "starting over puts back the chains and the cord" {
