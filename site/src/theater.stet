@@ -31,6 +31,9 @@ pub var tempo = first_tempo
 // An experiment lasts until she changes something, since its caption may then be untrue.
 pub var experiment: Experiment? = none
 
+// Every nod in an experiment counts as meant, so none may run while she's aiming for anyone else.
+tested claim if @experiment is some(current) { @chosen == current.subject }
+
 // How far the guiding ring has got through its cycle, in radians.
 pub var guide_phase = 0.0
 
@@ -65,13 +68,20 @@ fn step() {
     identical(@running.mind_of(who), (old @running).mind_of(who).following(offset))
   }
 
+  // A nod is judged by her aim, unless an experiment is running.
+  claim every i in (old @running).nods.size..@running.nods.size {
+    nod = @running.nods[i]
+    nod.aim == if @experiment is none { @chosen } else { nod.who }
+  }
+
   @running.step(aim: if @experiment is none { @chosen } else { none })
   @motion.observe(@running.cord)
   @guide_phase += chain.pace(@chosen_length) * tick
 }
 
 pub fn choose(who: Volunteer) {
-  claim @chosen == who and identical(@running, old @running)
+  claim @chosen == who and identical(@running, old @running) and identical(@motion, old @motion)
+  claim if who == old @chosen { @experiment == old @experiment } else { @experiment is none }
 
   @chosen = who
 }
