@@ -1,9 +1,15 @@
 import test_tabs { BrowserTab, becomes_true, css, wait }
-import ./helpers { open_page, readings, sleepers, widest_lean }
+import ./helpers { all_but_chain, numbers, open_page, point, readings, sleepers, widest_lean }
 
 with test_tabs
 
 fn pressed(tab: BrowserTab) -> List<Text> { tab.texts(css("[aria-pressed=true]")) }
+
+fn press_volunteer(tab: BrowserTab, who: Volunteer) {
+  point(tab, numbers(tab, "#plate-{who.name}", "transform")[0], 500.0)
+  tab.pointer_down()
+  tab.pointer_up()
+}
 
 test "Iris's watch takes her motion, and hands it back" {
   tab = open_page()
@@ -58,6 +64,36 @@ test "choosing Basil ends Back and forth, so Iris's nod is a mistake" {
   expect tab.texts(css("#caption, #tally")) == [oops, "1 of 12 asleep"]
   tab.type("Tightness", "5")
   expect tab.texts(css("#caption")) == [oops]
+}
+
+test "a nod from before she chose someone else stays meant" {
+  tab = open_page()
+  tab.click("Back and forth")
+  wait(20s)
+  tab.type("Aim for", "Basil")
+  expect tab.has_text(css("#caption"), "Bravo! Iris nodded off, just as she meant.")
+}
+
+test "pressing Hugo keeps Two rhythms, and pressing Felix ends it while her hand goes on" {
+  set_time_limit(2m)
+  tab = open_page()
+  tab.click("Two rhythms")
+  press_volunteer(tab, :hugo)
+  expect pressed(tab) == ["Two rhythms"] and tab.has_text(css("#caption"), "This wobble")
+  press_volunteer(tab, :felix)
+  expect pressed(tab).is_empty() and tab.has_text(css("#caption"), "Can you put Felix to sleep?")
+  wait(10s)
+  expect tab.texts(css(".peak")) == ["70", "125"]
+}
+
+test "choosing someone in the list disturbs no watch, chain or count, nor her hand" {
+  set_time_limit(2m)
+  tab = open_page()
+  tab.click(Experiment.all[each(0..3)].title)
+  wait(15s)
+  at_first = all_but_chain(tab, "nobody")
+  tab.type("Aim for", "Basil")
+  expect pressed(tab).is_empty() and all_but_chain(tab, "nobody") == at_first
 }
 
 test "starting over puts back the chains and the cord" {

@@ -83,6 +83,7 @@ pub fn choose(who: Volunteer) {
   claim @chosen == who and identical(@running, old @running) and identical(@motion, old @motion)
   claim if who == old @chosen { @experiment == old @experiment } else { @experiment is none }
 
+  if who != @chosen { @experiment = none }
   @chosen = who
 }
 
