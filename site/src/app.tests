@@ -27,6 +27,17 @@ test "swaying a little fast puts the wrong person to sleep, and the page says so
   expect tab.texts(css("#tally, #sleepers")) == ["0 of 12 asleep", "So far: nobody."]
 }
 
+test "once she has picked someone else, the caption stops asking her to" {
+  bravo = "Bravo! Edith nodded off, just as she meant."
+  tab = open_page()
+  tab.click("Sway at Edith’s rhythm")
+  wait(25s)
+  tab.type("Aim for", "Basil")
+  expect tab.texts(css("#caption")) == ["{bravo} Now for Basil."]
+  tab.type("Aim for", "Edith")
+  expect tab.texts(css("#caption")) == ["{bravo} Pick someone else."]
+}
+
 test "the ring keeps the chosen volunteer's rhythm" {
   tab = open_page()
   tab.type("Edith’s chain", "25")
