@@ -1,5 +1,6 @@
 import test_tabs { css, wait }
-import ./helpers { lean, numbers, open_page, sway }
+import ./cast { Volunteer }
+import ./helpers { lean, numbers, open_page, sleepers, sway }
 
 with test_tabs
 
@@ -28,6 +29,7 @@ test "swaying a little fast puts the wrong person to sleep, and the page says so
 }
 
 test "once she has picked someone else, the caption stops asking her to" {
+  set_time_limit(2m)
   bravo = "Bravo! Edith nodded off, just as she meant."
   tab = open_page()
   tab.click("Sway at Edith’s rhythm")
@@ -36,6 +38,19 @@ test "once she has picked someone else, the caption stops asking her to" {
   expect tab.texts(css("#caption")) == ["{bravo} Now for Basil."]
   tab.type("Aim for", "Edith")
   expect tab.texts(css("#caption")) == ["{bravo} Pick someone else."]
+}
+
+test "whoever she aims for, the caption asks for someone else exactly if they're asleep" {
+  set_time_limit(2m)
+  tab = open_page()
+  tab.click("Two rhythms")
+  wait(40s)
+  expect sleepers(tab) == [:greta, :hugo]
+  for who in Volunteer.all {
+    tab.type("Aim for", who.title)
+    advice = if who is :greta | :hugo { "Pick someone else." } else { "Now for {who.title}." }
+    expect tab.texts(css("#caption")) == ["Bravo! Greta nodded off, just as she meant. {advice}"]
+  }
 }
 
 test "the ring keeps the chosen volunteer's rhythm" {
