@@ -78,6 +78,9 @@ stays asleep until everyone is woken or the stage is set afresh.
 meant. Choosing a different volunteer, in the list or on the stage, ends the experiment, and earlier
 nods stay meant. Choosing the one she's already aiming for ends nothing.
 
+**After a "Bravo!", the caption follows her aim.** It ends "Pick someone else." while she's aiming for
+a sleeper, and otherwise "Now for Basil.", with that person's name. This is only tested.
+
 **Choosing someone never moves a watch or her hand, and never changes a chain or a count.**
 
 **Waking everyone stills the stage, and keeps her settings.**

@@ -24,7 +24,7 @@ live invitation = "Can you put {theater.chosen.title} to sleep? Drag the gold wa
 
 live caption = match theater.experiment {
   some(experiment) => experiments.caption(experiment)
-  none => report.headline(theater.nods) else @invitation
+  none => report.headline(theater.nods, theater.chosen) else @invitation
 }
 
 fn plan_for_window() -> Layout {
