@@ -1,4 +1,4 @@
-import test_tabs { becomes_true, css, wait }
+import test_tabs { BrowserTab, becomes_true, css, wait }
 import ./helpers { numbers, open_page, sleepers, sway }
 
 with test_tabs
@@ -156,6 +156,24 @@ test "a changed chain moves its pin, and can take over the prediction" {
   expect tab.texts(css("#prediction strong")) == ["Edith"]
   expect numbers(tab, "#pin-edith circle", "cx") == numbers(tab, "#pin-iris circle", "cx")
   expect numbers(tab, "#pin-edith circle", "cy") != numbers(tab, "#pin-iris circle", "cy")
+}
+
+// The chart's shapes are painted in the page's order, so only those after the letter can cover it.
+fn is_predicted_pin_covered(tab: BrowserTab) -> Bool {
+  head = tab.bounding_box(css(".pin.predicted circle"))
+  letter = tab.bounding_box(css(".pin.predicted text"))
+  shapes = tab.bounding_boxes(css("#rhythms :not(g)"))
+  place = shapes.find(letter) else panic("the letter isn't in the chart")
+  shapes[place + 1..].any(shape => shape.overlaps(head))
+}
+
+test "in All alike, Ada's pin shows whole" {
+  set_time_limit(2m)
+  tab = open_page()
+  tab.resize(each(1280, 390), 800)
+  tab.click("All alike")
+  wait(10s)
+  expect tab.texts(css(".pin.predicted")) == ["A"] and not is_predicted_pin_covered(tab)
 }
 
 // The trace is drawn at 1.35 units a centimeter, and the waves at 0.8.
