@@ -176,6 +176,21 @@ test "in All alike, Ada's pin shows whole" {
   expect tab.texts(css(".pin.predicted")) == ["A"] and not is_predicted_pin_covered(tab)
 }
 
+// The chain of 41 cm is the best match, and stands right under the peak's label.
+test "nothing covers the predicted pin, whoever's it is and however many crowd it" {
+  set_time_limit(5m)
+  tab = open_page()
+  tab.resize(each(1280, 390), 800)
+  tab.click("All alike")
+  wait(9s)
+  for who in Volunteer.all {
+    tab.type("Aim for", who.title)
+    tab.type("{who.title}’s chain", "41")
+    expect tab.count(css("#pin-{who.name}.predicted")) == 1 and not is_predicted_pin_covered(tab)
+    tab.type("{who.title}’s chain", "40")
+  }
+}
+
 // The trace is drawn at 1.35 units a centimeter, and the waves at 0.8.
 test "the two waves that are drawn add up to the trace above them" {
   tab = open_page()
