@@ -89,6 +89,9 @@ a sleeper, and otherwise "Now for Basil.", with that person's name. This is only
   is blank. The chains and the cord's tension are as they were.
 - Proved, in theater.stet: the page's waking zeroes every count, and keeps those settings.
 
+**The predicted pin and its letter always show whole.** It goes to the top of its stack, and in front.
+Other pins in a tall stack may overlap. This is only tested.
+
 The proofs about handlers rely on Stet's model of a page, which is experimental. The motion itself
 is only tested. So is the rest of the page: that its controls call these rules with the right
 values, and that its words and drawings show their answers. No rule is left to a check at run time,

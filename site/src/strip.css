@@ -22,10 +22,10 @@ polyline { fill: none; stroke: currentColor; stroke-width: 1.6; stroke-linejoin:
 .peak circle { fill: currentColor; }
 .peak text { font-size: 13px; font-weight: 700; stroke: var(--panel); stroke-width: 4; paint-order: stroke; }
 
-.pin path { stroke: currentColor; opacity: 0.3; }
+.stem { opacity: 0.3; }
+.stem.bold { opacity: 1; stroke-width: 2; }
 .pin circle { fill: var(--panel); stroke: currentColor; }
 .pin text { font-weight: 700; }
-.predicted path { opacity: 1; stroke-width: 2; }
 .predicted circle { fill: currentColor; stroke-width: 4; }
 .predicted text { fill: var(--night); }
 

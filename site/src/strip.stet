@@ -125,17 +125,30 @@ view Axis(width: F64) {
   }
 }
 
-// Pins that would cover each other are stacked, and a tall stack is squeezed to fit.
+// Pins that would cover each other are stacked, and a tall stack is squeezed to fit. The predicted
+// one goes at the top, which no peak's label reaches, and is drawn in front.
 view Pins(width: F64) {
-  live places = Volunteer.all.map(who => {
+  live sleeper = theater.predicted.sleeper()
+  live front_to_back = Volunteer.all.sorted_by(who => who != @sleeper)
+  live places = @front_to_back.map(who => {
     along_strip(chain.swings_a_minute(theater.running.watch_of(who).length)) * width
   })
 
   live rows = plot.rows(@places, 16.0)
   live row_height = min(17.0, 100.0 / F64(max(@rows.max() else 0, 1)))
+  live levels = @rows.map(row => 12.0 + F64(row) * @row_height)
 
-  for seat, who in Volunteer.all key seat {
-    <Pin who={who} x={@places[seat]} y={12.0 + F64(@rows[seat]) * @row_height}/>
+  // The stems go behind all the pins, so that none crosses a letter.
+  for i, who in @front_to_back key who {
+    <path
+      class="stem"
+      class.bold={who == @sleeper}
+      stroke={looks.of(who).color}
+      d="M {@places[i]} {@levels[i]} V {baseline}"
+    />
+  }
+  for i, who in reverse @front_to_back key who {
+    <Pin who={who} x={@places[i]} y={@levels[i]}/>
   }
 }
 
@@ -146,7 +159,6 @@ view Pin(who: Volunteer, x: F64, y: F64) {
     class.predicted={theater.predicted.sleeper() == who}
     style.color={looks.of(who).color}
   >
-    <path d="M {x} {y} V {baseline}"/>
     <circle cx={x} cy={y} r="8.5"/>
     <text x={x} y={y + 4.0}>{who.title.first_bytes(1)}</text>
   </g>
