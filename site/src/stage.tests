@@ -55,3 +55,20 @@ test "a tighter cord sags less" {
   tab.type("Tightness", "10")
   expect numbers(tab, "#watch-own", "transform")[1] < slack
 }
+
+test "the stage's edges cut off no watch in All alike" {
+  set_time_limit(3m)
+  tab = open_page()
+  tab.resize(each(1280, 390), 800)
+  tab.click("All alike")
+  wait(40s)
+  stage = tab.bounding_box(css("#stage"))
+
+  // This is long enough for a swing to each side.
+  for _ in 0..14 {
+    wait(100ms)
+    for box in tab.bounding_boxes(css(".watch .case")) {
+      expect stage.x <= box.x and box.x + box.width <= stage.x + stage.width
+    }
+  }
+}
