@@ -92,6 +92,9 @@ a sleeper, and otherwise "Now for Basil.", with that person's name. This is only
 **The predicted pin and its letter always show whole.** It goes to the top of its stack, and in front.
 Other pins in a tall stack may overlap. This is only tested.
 
+**Every watch stays in view in all three experiments,** on a phone too. The stage has room at each end
+for the widest swing that's been found. This is only tested.
+
 The proofs about handlers rely on Stet's model of a page, which is experimental. The motion itself
 is only tested. So is the rest of the page: that its controls call these rules with the right
 values, and that its words and drawings show their answers. No rule is left to a check at run time,

@@ -83,8 +83,8 @@ test "the page fits a phone, where a finger sways the watch" {
   tab = open_page()
   tab.resize(360, 740)
   expect not tab.overflows_horizontally(css("html"))
-  tab.finger_down(css("#stage"), 370.0, 190.0)
-  tab.finger_move(css("#stage"), 401.0, 190.0)
+  tab.finger_down(css("#stage"), 420.0, 190.0)
+  tab.finger_move(css("#stage"), 451.0, 190.0)
   wait(1s)
   expect lean(tab, "own").is_near(14.0, 1.0)
 }

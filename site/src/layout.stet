@@ -23,10 +23,11 @@ pub data Point { x: F64, y: F64 }
 
 pub fn Point.text(self) -> Text { "{@x.to_fixed(1)} {@y.to_fixed(1)}" }
 
-// `aisle` is the room on each side of the student, and `spacing` is between the volunteers.
+// `aisle` is the room on each side of the student, and `spacing` is between the volunteers. Both
+// layouts leave 110 beyond the last knot, for the widest swing, the cord's sway and a watch's case.
 pub table Layout | width: F64 | aisle: F64 | spacing: F64 {
-  wide           | 1200.0     | 122.0      | 80.0
-  narrow         | 740.0      | 84.0       | 47.0
+  wide           | 1200.0     | 120.0      | 74.0
+  narrow         | 840.0      | 80.0       | 46.0
 }
 
 // A press this near the middle takes hold of the student's watch.

@@ -13,7 +13,7 @@
 
 /* A touch on the stage can't scroll the page, so these keep it to 3/4 of the window's height. */
 #stage { max-width: 145svh; margin-inline: auto; }
-#stage.narrow { max-width: 89svh; }
+#stage.narrow { max-width: 101svh; }
 
 .boards { fill: #4a2c22; }
 .pool { fill: #ffdf9e2e; }
