@@ -137,6 +137,18 @@ test "a sleeper isn't called a long shot" {
   expect tab.has_text(css("#prediction"), "Felix (already asleep). The strongest rhythm is 160,")
 }
 
+// This is the narrowest window that has the wide layout, where the sentence needs a second line.
+test "a sleeper's longer sentence doesn't move the controls under it" {
+  set_time_limit(2m)
+  tab = open_page()
+  tab.resize(700, 1200)
+  tab.type("Steady sway", "125")
+  top = tab.bounding_box(css("aside")).y
+  wait(20s)
+  expect tab.has_text(css("#prediction"), "Greta (already asleep)")
+  expect tab.bounding_box(css("aside")).y == top
+}
+
 test "drumming on the arrow keys predicts the shortest chain" {
   tab = open_page()
   tab.set_frame_rate(60)
