@@ -149,6 +149,23 @@ test "a sleeper's longer sentence doesn't move the controls under it" {
   expect tab.bounding_box(css("aside")).y == top
 }
 
+fn controls_tops(tab: BrowserTab) -> List<F64> {
+  [320, 390, 699, 700, 720, 759, 760, 999].map(width => {
+    tab.resize(width, 3000)
+    tab.bounding_box(css("aside")).y
+  })
+}
+
+test "the strip keeps room for a long sentence at each width that has the controls under it" {
+  set_time_limit(2m)
+  tab = open_page()
+  at_first = controls_tops(tab)
+  tab.type("Steady sway", "125")
+  wait(20s)
+  expect tab.has_text(css("#prediction"), "Greta (already asleep)")
+  expect controls_tops(tab) == at_first
+}
+
 test "drumming on the arrow keys predicts the shortest chain" {
   tab = open_page()
   tab.set_frame_rate(60)
