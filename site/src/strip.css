@@ -29,11 +29,14 @@ polyline { fill: none; stroke: currentColor; stroke-width: 1.6; stroke-linejoin:
 .predicted circle { fill: currentColor; stroke-width: 4; }
 .predicted text { fill: var(--night); }
 
+/* The sentence changes as she sways, and mustn't move the controls under it. */
+@media (max-width: 759px) {
+  p { min-height: 2lh; align-content: center; }
+}
+
 @media (max-width: 699px) {
   section { grid-template-columns: minmax(0, 1fr); }
   small { display: block; }
   .movement { order: 1; }
-
-  /* The sentence changes as she sways, and mustn't move the controls under it. */
-  p { order: -1; min-height: 3lh; align-content: center; }
+  p { order: -1; min-height: 3lh; }
 }
