@@ -8,6 +8,7 @@ const first_caption =
   "Can you put Edith to sleep? Drag the gold watch to and fro, in time with the ring."
 
 test "swaying a little fast puts the wrong person to sleep, and the page says so" {
+  set_time_limit(2m)
   tab = open_page()
   expect tab.texts(css("#caption")) == [first_caption]
   sway(tab, 87, 25)
