@@ -38,10 +38,10 @@ slower counts. The best match is predicted even if they're asleep. Their name is
   has been, evenly sampled and in order. Those are the show's seconds, which are counted in ticks.
 - Proved, in prediction.stet: no measured rhythm is stronger than the one that's used, no
   volunteer's chain matches it better, and a tie goes to the left. A chain's distance from a rhythm
-  is what the pendulum's law gives, to a billionth of a swing a minute. There's no prediction exactly
-  when every rhythm is too faint.
+  is what the pendulum's law gives, to a billionth of a swing a minute. Nobody is predicted exactly
+  when the strongest rhythm is too faint or under 40, and faintness is the reason given if it's both.
 - Only tested: measuring the rhythms in the record, that too faint means under a centimeter, that
-  only equal chains tie, and that the ticks keep up with the clock.
+  only equal chains tie, that the ticks keep up with the clock, and the strip's words.
 
 **A volunteer nods off only after ten wide swings in a row.** A swing is one trip out from the
 middle and back, and is wide if it reaches 9 cm. A narrow one starts the count again. A sleeper
@@ -78,10 +78,19 @@ stays asleep until everyone is woken or the stage is set afresh.
 meant. Choosing a different volunteer, in the list or on the stage, ends the experiment, and earlier
 nods stay meant. Choosing the one she's already aiming for ends nothing.
 
+- Proved, in show.stet and theater.stet: a new nod has her aim, or counts as meant if an experiment
+  is running. A tick or a choice changes no earlier nod, and a choice ends the experiment exactly if
+  it changes her aim.
+- Only tested: that nothing else moves her aim off a running experiment's subject.
+
 **After a "Bravo!", the caption follows her aim.** It ends "Pick someone else." while she's aiming for
 a sleeper, and otherwise "Now for Basil.", with that person's name. This is only tested.
 
 **Choosing someone never moves a watch or her hand, and never changes a chain or a count.**
+
+- Proved, in theater.stet and gestures.stet: a choice, and a press that takes hold of a volunteer,
+  leave the whole show as it was.
+- Only tested: that the list does nothing but choose.
 
 **Waking everyone stills the stage, and keeps her settings.**
 
