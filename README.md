@@ -111,7 +111,9 @@ though some indexes and sums are, and that the page never panics is only tested.
 
 ## Limits
 
-- A real sway that's slower than 40 swings a minute predicts nobody, just as a pull or a stop does.
+- A real sway that's slower than 40 swings a minute counts as drifting, and predicts nobody either.
+- As a slow sway fades from the record, its peak can slide down through 40 to 62. So after she lets
+  go, Jonah may still be named for about a second.
 - The prediction says who matches best, and not that the sway is strong enough. On a very tight cord
   that person may stay awake.
 - A reload, an experiment and "Start over" each give a fresh stage. Her chains and the cord's tension
