@@ -12,6 +12,8 @@ its rhythms, and predicts who will nod off.
 - The panel changes any chain, tightens the cord, keeps a steady sway for you and wakes everyone.
   It says that a chain's rhythm is in swings a minute, to a screen reader too.
 - The buttons at the top set up three experiments, each on a fresh stage.
+- **Stop and go back** with the bar under the stage, which has "Pause", the clock, three speeds and
+  a slider named "Time". P on the stage pauses and plays too.
 - A drag ends if a control changes what it holds, and a stroke of a volunteer's slider ends if her
   aim changes.
 
@@ -97,6 +99,30 @@ a sleeper, and otherwise "Now for Basil.", with that person's name. This is only
 - Proved, in show.stet: every count is zero, every watch hangs still, the hand is open and its record
   is blank. The chains and the cord's tension are as they were.
 - Proved, in theater.stet: the page's waking zeroes every count, and keeps those settings.
+
+**The clock shows the show's seconds,** rounded down to a tenth, and a sleeper's time is rounded up.
+It waits at 0.0 until she takes hold of the gold watch or an experiment starts, and meanwhile only
+the ring moves. "Wake everyone", an experiment and "Start over" put it back to 0.0, and forget the
+past. The first two keep the speed and any pause, and "Start over" plays at Normal.
+
+**Speed and pauses never change what happens.** The same actions at the same clock times give the
+same motion, predictions and nods. Slow is a quarter of Normal, and Fast is four times it. Her
+controls work during a pause, but nothing swings or counts.
+
+**Her own hand needs real time.** Taking or leading the gold watch, by pointer or key, plays at
+Normal. Pausing, going back or leaving Normal ends a drag of the gold watch, and lets go.
+
+**Going back shows exactly what was there, and looking or replaying loses nothing.** "Time" covers
+the last two minutes in tenths, with a mark for each nod, and its right end is the present. Moving it
+pauses. A moment includes the changes made at it. "Play" replays what happened, and then carries on
+live. Memory doesn't grow with the time that the page has run.
+
+**A change at an earlier moment leaves all before it alone.** Changing a chain, the tightness, her
+aim or her hold makes that moment the present, and drops what came after. Choosing the same person,
+setting the same value, pausing and choosing a speed drop nothing.
+
+**The stage, the prediction and the bar all show at 1280 by 800.** On a phone the stage, the
+prediction, the clock and "Pause" stay in view while the panel is used.
 
 **The predicted pin and its letter always show whole.** It goes to the top of its stack, and in front.
 Other pins in a tall stack may overlap. This is only tested.
