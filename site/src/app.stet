@@ -10,6 +10,7 @@ import ./show { Show }
 import ./stage { Stage }
 import ./strip { Strip }
 import ./theater
+import ./transport { Transport }
 
 // These say which parts of the page may change or reset the show, and cover handlers that are added
 // later. The two that change a chain have claims of their own, that they leave the rest alone.
@@ -48,6 +49,7 @@ view Page() {
     <div class="theater">
       <p id="caption" role="status">{@caption}</p>
       <Stage plan={@plan}/>
+      <Transport/>
       <Strip plan={@plan}/>
     </div>
     <aside>

@@ -22,7 +22,8 @@ test "swaying a little fast puts the wrong person to sleep, and the page says so
   tab.click("Sway at Edith’s rhythm")
   wait(30s)
   expect tab.texts(css("#caption")) == ["Edith nodded off, as she meant. But so did Leon."]
-  expect tab.texts(css("#tally, #sleepers")) == ["2 of 12 asleep", "So far: Leon and Edith."]
+  expect tab.texts(css("#tally, #sleepers"))
+    == ["2 of 12 asleep", "So far: Leon (17.7 s) and Edith (47.5 s)."]
 
   tab.click("Wake everyone")
   expect tab.texts(css("#caption")) == [first_caption]

@@ -120,7 +120,7 @@ view Sleepers() {
         <Icon name={icons.bell_ring}/>"Wake everyone"
       </button>
     </div>
-    <small id="sleepers">"So far: {report.names(theater.nods.map(nod => nod.who))}."</small>
+    <small id="sleepers">"So far: {report.names_and_times(theater.nods)}."</small>
   </section>
 }
 

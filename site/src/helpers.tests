@@ -50,6 +50,17 @@ pub fn widest_lean(tab: BrowserTab, name: Str) -> F64 {
   widest
 }
 
+// The seconds that the clock shows.
+pub fn clock(tab: BrowserTab) -> F64 {
+  tab.texts(css("#clock"))[0].strip_suffix(" s")?.to_float() else panic("the clock is unreadable")
+}
+
+pub fn run_until(tab: BrowserTab, seconds: F64) {
+  expect becomes_true(3m, () => clock(tab) >= seconds)
+}
+
+pub fn so_far(tab: BrowserTab) -> Text { tab.texts(css("#sleepers"))[0] }
+
 // What the four sliders read: the chosen chain, the steady sway, her own chain and the cord.
 pub fn readings(tab: BrowserTab) -> List<Text> { tab.texts(css(".reading")) }
 

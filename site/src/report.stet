@@ -1,13 +1,20 @@
 // What the page says about who has nodded off.
 import ./cast { Volunteer }
+import ./timing
 
-// `aim` is who she was aiming for at that moment.
-pub data Nod { who: Volunteer, aim: Volunteer }
+// `aim` is who she was aiming for at that moment, and `time` is the clock's, in ticks.
+pub data Nod { who: Volunteer, aim: Volunteer, time: Int }
 
-pub fn names(people: [Volunteer]) -> Text {
+fn listed(people: [Text]) -> Text {
   last = people.last() else return "nobody"
-  others = people[..people.size - 1].map(who => who.title).join(", ")
-  if others.is_empty() { last.title } else { "{others} and {last.title}" }
+  others = people[..people.size - 1].join(", ")
+  if others.is_empty() { last } else { "{others} and {last}" }
+}
+
+fn names(people: [Volunteer]) -> Text { listed(people.map(who => "{who.title}")) }
+
+pub fn names_and_times(nods: [Nod]) -> Text {
+  listed(nods.map(nod => "{nod.who.title} ({timing.text(timing.tenth_after(nod.time))})"))
 }
 
 fn advice(nods: [Nod], chosen: Volunteer) -> Text {

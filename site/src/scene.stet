@@ -23,14 +23,31 @@ pub type Scene {
 
   // How far the guiding ring has got through its cycle, in radians.
   pub readonly guide_phase: F64 = 0.0,
+
+  // The clock counts the show's ticks. It waits until she takes hold, or an experiment starts.
+  pub readonly time: Int = 0,
+  pub readonly is_waiting: Bool = true,
 }
   // Every nod in an experiment counts as meant, so none may run while she's aiming for anyone else.
   claim if @experiment is some(current) { @chosen == current.subject }
+  claim @time >= 0 and if @is_waiting { @time == 0 and @show.hand.grip is :open }
+  // Her changes take no time.
+  claim every method except [step, wake, begin] { @time == old @time }
 
 pub fn Scene.new() -> Scene { Scene { show: Show() } }
 
+// While the clock waits, the ring goes on inviting her and nothing else moves.
+pub fn Scene.move_ring(edit self) {
+  claim identical(self, Scene { ..old self, guide_phase: @guide_phase })
+
+  @guide_phase += chain.pace(@show.watch_of(@chosen).length) * tick
+}
+
 pub fn Scene.step(edit self) {
-  // A scene's tick is one tick of its show.
+  proved require not @is_waiting
+
+  // A tick of the clock is one tick of the show.
+  claim @time == old @time + 1 and not @is_waiting
   claim @show.has_settings_of(old @show)
   claim identical(@show.hand.path, (old @show).hand.path + [@show.hand.offset])
   claim every who: Volunteer {
@@ -41,12 +58,13 @@ pub fn Scene.step(edit self) {
   // A nod is judged by her aim, unless an experiment is running.
   claim every i in (old @show).nods.size..@show.nods.size {
     nod = @show.nods[i]
-    nod.aim == if @experiment is none { @chosen } else { nod.who }
+    nod.time == @time and nod.aim == if @experiment is none { @chosen } else { nod.who }
   }
 
-  @show.step(aim: if @experiment is none { @chosen } else { none })
+  @time += 1
+  @show.step(aim: if @experiment is none { @chosen } else { none }, time: @time)
   @motion.observe(@show.cord)
-  @guide_phase += chain.pace(@show.watch_of(@chosen).length) * tick
+  @move_ring()
 }
 
 pub fn Scene.choose(edit self, who: Volunteer) {
@@ -55,6 +73,9 @@ pub fn Scene.choose(edit self, who: Volunteer) {
 }
 
 pub fn Scene.set_grip(edit self, grip: Grip) {
+  claim @is_waiting == (old @is_waiting and grip is :open)
+
+  if grip is not :open { @is_waiting = false }
   if grip is :steady(rhythm) { @tempo = rhythm }
   @show.set_grip(grip)
   @experiment = none
@@ -71,13 +92,20 @@ pub fn Scene.set_tension(edit self, tension: Tension) {
 }
 
 pub fn Scene.wake(edit self) {
+  claim @time == 0 and @is_waiting
+
   @show.wake()
   @motion = Flow {}
   @experiment = none
+  @time = 0
+  @is_waiting = true
 }
 
 pub fn Scene.begin(edit self, next: Experiment) {
+  claim @time == 0 and not @is_waiting
+
   @wake()
+  @is_waiting = false
   @show = experiments.set_up(next)
   if @show.hand.grip is :steady(rhythm) { @tempo = rhythm }
   @chosen = next.subject

@@ -49,8 +49,9 @@ pub fn Show.own_watch(self) -> Watch { @cord.watches[middle] }
 pub fn Show.watch_of(self, who: Volunteer) -> Watch { @cord.watches[who.knot] }
 pub fn Show.mind_of(self, who: Volunteer) -> Mind { @minds[Int(who)] }
 
-// Moves on by a tick. If she has no `aim`, whoever nods off counts as meant.
-pub fn Show.step(edit self, aim: Volunteer? = none) {
+// Moves on by a tick, which brings the clock to `time`. If she has no `aim`, whoever nods off
+// counts as meant.
+pub fn Show.step(edit self, aim: Volunteer? = none, time: Int = 0) {
   // Nothing sways a volunteer but their own watch.
   claim every who: Volunteer {
     identical(@mind_of(who), (old self).mind_of(who).following(@cord.watches[who.knot].offset))
@@ -60,9 +61,10 @@ pub fn Show.step(edit self, aim: Volunteer? = none) {
   claim identical(@hand.path, old @hand.path + [@hand.offset])
   claim if @hand.grip is not :open { identical(@own_watch().offset, @hand.offset) }
 
-  // Earlier nods stay as they were, and a new one has her aim at this moment.
+  // Earlier nods stay as they were, and a new one has her aim at this moment, and its time.
   claim @nods.size >= old @nods.size and @nods[..old @nods.size] == old @nods
   claim every i in old @nods.size..@nods.size { @nods[i].aim == (aim else @nods[i].who) }
+  claim every i in old @nods.size..@nods.size { @nods[i].time == time }
 
   @hand.step()
   @cord.step(@hand.held_at())
@@ -76,13 +78,13 @@ pub fn Show.step(edit self, aim: Volunteer? = none) {
       }
     }
 
-    @follow_watch(who, aim else who)
+    @follow_watch(who, aim else who, time)
   }
 }
 
-fn Show.follow_watch(edit self, who: Volunteer, aim: Volunteer) {
+fn Show.follow_watch(edit self, who: Volunteer, aim: Volunteer, time: Int) {
   next = @mind_of(who).following(@watch_of(who).offset)
-  if next.is_asleep() and not @mind_of(who).is_asleep() { @nods.push(Nod { who, aim }) }
+  if next.is_asleep() and not @mind_of(who).is_asleep() { @nods.push(Nod { who, aim, time }) }
   @minds[Int(who)] = next
 }
 

@@ -7,6 +7,7 @@ import ./hand { Grip }
 import ./prediction { predict }
 import ./scene { Scene }
 import ./spectrum { analyze }
+import ./timing
 import ./watch { tick }
 
 // A hidden tab gets no frames, so a longer gap than this many seconds counts as a pause.
@@ -25,6 +26,9 @@ pub live tempo = @shown.tempo
 pub live experiment = @shown.experiment
 pub live guide_phase = @shown.guide_phase
 
+// In tenths of a second.
+pub live clock = timing.tenth_before(@shown.time)
+
 pub live chosen_length = @running.watch_of(@chosen).length
 pub live is_holding = @running.hand.grip is not :open
 pub live nods = @running.nods
@@ -42,7 +46,7 @@ task keep_time {
     last_frame = now
     while owed >= tick {
       owed -= tick
-      @shown.step()
+      if @shown.is_waiting { @shown.move_ring() } else { @shown.step() }
     }
   }
 }
