@@ -19,6 +19,10 @@ claim never uses Show.set_tension except [controls.TheCord, Experiments]
 claim never uses Show.wake except [controls.Sleepers, Experiments]
 claim never uses Show.new except [theater.opening_show, Experiments]
 
+// Stopping the show or changing its speed has to see to any drag of the gold watch first.
+claim never uses theater.set_paused except [gestures.toggle_pause]
+claim never uses theater.set_speed except [gestures.set_speed]
+
 var plan = plan_for_window()
 
 live invitation = "Can you put {theater.chosen.title} to sleep? Drag the gold watch to and fro, in time with the ring."

@@ -3,7 +3,7 @@ import ./helpers { all_but_chain, numbers, open_page, point, readings, sleepers,
 
 with test_tabs
 
-fn pressed(tab: BrowserTab) -> List<Text> { tab.texts(css("[aria-pressed=true]")) }
+fn pressed(tab: BrowserTab) -> List<Text> { tab.texts(css(".experiments [aria-pressed=true]")) }
 
 fn press_volunteer(tab: BrowserTab, who: Volunteer) {
   point(tab, numbers(tab, "#plate-{who.name}", "transform")[0], 500.0)

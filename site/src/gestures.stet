@@ -1,4 +1,4 @@
-// What the pointer and the keys do on the stage.
+// What the pointer and the keys do on the stage, and how the controls of time end a drag.
 import ./cast { Volunteer }
 import ./chain { Length, longest, shortest }
 import ./cord { Knot, middle }
@@ -6,6 +6,7 @@ import ./hand { steady_width }
 import ./layout { Layout, Point, units_a_centimeter }
 import ./show { Show }
 import ./theater
+import ./timing { Speed }
 import ./watch { reach }
 
 // A press can slip by this much and still only choose someone, without changing their chain.
@@ -78,7 +79,7 @@ fn is_swaying() -> Bool {
 }
 
 fn lead_to(point: Point, plan: Layout) {
-  theater.set_grip(:led((point.x - plan.width / 2.0) / units_a_centimeter))
+  theater.lead((point.x - plan.width / 2.0) / units_a_centimeter)
 }
 
 pub fn move(event: PointerEvent, plan: Layout) {
@@ -142,23 +143,39 @@ fn let_go() {
   theater.set_grip(:open)
 }
 
+// A drag of the gold watch needs real time. A hand that a key has led stays where it is.
+fn end_sway() {
+  if is_swaying() { let_go() } else { forget_sway() }
+}
+
+pub fn toggle_pause() {
+  if not theater.is_paused { end_sway() }
+  theater.set_paused(not theater.is_paused)
+}
+
+pub fn set_speed(speed: Speed) {
+  if speed != :normal { end_sway() }
+  theater.set_speed(speed)
+}
+
 pub fn press_key(event: KeyEvent) {
   if event.alt or event.ctrl or event.meta { return }
-  if obey_key(event.key) { event.prevent_default() }
+  if obey_key(event.key, event.repeat) { event.prevent_default() }
 }
 
 // Returns false if the stage has no use for this key. The digits 1 to 9 span the hand's reach.
-fn obey_key(key: Str) -> Bool {
+fn obey_key(key: Str, is_repeat: Bool) -> Bool {
   claim theater.shown.show.differs_only_in_grip(old theater.shown.show)
 
   match key {
-    "ArrowLeft" => theater.set_grip(:led(-steady_width))
-    "ArrowRight" => theater.set_grip(:led(steady_width))
+    "ArrowLeft" => theater.lead(-steady_width)
+    "ArrowRight" => theater.lead(steady_width)
     " " | "Escape" => let_go()
+    "p" | "P" => if not is_repeat { toggle_pause() }
     else => {
       digit = key.to_int() else return false
       if digit is not 1..=9 { return false }
-      theater.set_grip(:led(reach * F64(digit - 5) / 4.0))
+      theater.lead(reach * F64(digit - 5) / 4.0)
     }
   }
 

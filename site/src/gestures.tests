@@ -133,8 +133,8 @@ test "whatever a control does during a drag, a tremor and a release leave it don
   expect if x == 600.0 { readings(tab)[1] == "off" } else { drop(tab, "ada") == 53.0 }
   buttons = tab.texts(css("button"))
   sliders = ["Ada’s chain", "Steady sway", "Her own chain"]
-  expect buttons.size + sliders.size == 10
-  control = each(0..10)
+  expect buttons.size + sliders.size == 14
+  control = each(0..14)
   if control < buttons.size {
     tab.press_in(buttons[control], "enter")
   } else {

@@ -59,6 +59,14 @@ pub fn run_until(tab: BrowserTab, seconds: F64) {
   expect becomes_true(3m, () => clock(tab) >= seconds)
 }
 
+// Says "Paused" or "Playing", and the speed that's chosen.
+pub fn pace(tab: BrowserTab) -> Text {
+  is_paused = tab.texts(css("#stage #paused")) == ["Paused"]
+  expect tab.is_visible("Play") == is_paused and tab.is_visible("Pause") != is_paused
+  speed = tab.texts(css("[aria-label=Speed] [aria-pressed=true]")).join(" ")
+  if is_paused { "Paused at {speed}" } else { "Playing at {speed}" }
+}
+
 pub fn so_far(tab: BrowserTab) -> Text { tab.texts(css("#sleepers"))[0] }
 
 // What the four sliders read: the chosen chain, the steady sway, her own chain and the cord.

@@ -20,6 +20,12 @@
 .apron { fill: #1b0f18; }
 .trim { fill: var(--brass); }
 
+#paused { fill: var(--cream); font: italic 26px var(--font-heading); text-anchor: middle; }
+.narrow #paused { font-size: 34px; }
+
+/* A pause stops the snores too, and each moment shows at once, without fading in. */
+.paused :global(*) { animation-play-state: paused !important; transition: none !important; }
+
 .handle { fill: transparent; cursor: grab; }
 #stage:active { cursor: grabbing; }
 

@@ -28,9 +28,10 @@ pub view Stage(plan: Layout) {
   <svg
     id="stage"
     class.narrow={plan == :narrow}
+    class.paused={theater.is_paused}
     viewBox="0 0 {plan.width} {height}"
     role="application"
-    aria-label="The stage. The left and right arrows or the digits 1 to 9 sway the gold watch, and Space lets go."
+    aria-label="The stage. The left and right arrows or the digits 1 to 9 sway the gold watch, Space lets go, and P pauses or plays."
     tabindex="0"
     on.pointerdown={gestures.press(event, plan)}
     on.pointermove={gestures.move(event, plan)}
@@ -60,6 +61,7 @@ pub view Stage(plan: Layout) {
     }
     <Guide own={@hangings[middle]}/>
     <PocketWatch id="watch-own" hanging={@hangings[middle]} size={gold_size} color="#f0c767"/>
+    if theater.is_paused { <text id="paused" x={plan.width / 2.0} y="31">"Paused"</text> }
     <rect
       class="handle"
       x={plan.width / 2.0 - plan.grip_margin()}

@@ -7,7 +7,7 @@ import ./hand { Grip }
 import ./prediction { predict }
 import ./scene { Scene }
 import ./spectrum { analyze }
-import ./timing
+import ./timing { Speed }
 import ./watch { tick }
 
 // A hidden tab gets no frames, so a longer gap than this many seconds counts as a pause.
@@ -18,6 +18,10 @@ fn opening_show() -> Scene { Scene() }
 
 // A proof can't see into a live value, so code that has claims reads the var itself.
 pub var shown = opening_show()
+
+// These say only how soon the next tick comes.
+pub var speed = Speed.normal
+pub var is_paused = false
 
 pub live running = @shown.show
 pub live motion = @shown.motion
@@ -42,13 +46,30 @@ task keep_time {
   var last_frame = await Window.next_frame(), owed = 0.0
   loop {
     now = await Window.next_frame()
-    owed += min((now - last_frame) / 1000.0, longest_frame)
+    if not @is_paused { owed += min((now - last_frame) / 1000.0, longest_frame) * @speed.rate }
     last_frame = now
     while owed >= tick {
       owed -= tick
       if @shown.is_waiting { @shown.move_ring() } else { @shown.step() }
     }
   }
+}
+
+pub fn set_speed(next: Speed) {
+  claim identical(@shown, old @shown)
+
+  @speed = next
+}
+
+pub fn set_paused(next: Bool) {
+  claim identical(@shown, old @shown)
+
+  @is_paused = next
+}
+
+fn play_at_normal() {
+  @speed = :normal
+  @is_paused = false
 }
 
 pub fn choose(who: Volunteer) {
@@ -68,6 +89,15 @@ pub fn set_grip(grip: Grip) {
   claim identical(@shown.show.hand.grip, grip) and @shown.show.differs_only_in_grip(old @shown.show)
 
   @shown.set_grip(grip)
+}
+
+// Her own hand needs real time.
+pub fn lead(target: F64) {
+  claim @shown.show.hand.grip is :led(_) and @shown.show.differs_only_in_grip(old @shown.show)
+  claim @speed == :normal and not @is_paused
+
+  set_grip(:led(target))
+  play_at_normal()
 }
 
 pub fn set_length(knot: Knot, length: Length) {
@@ -91,6 +121,9 @@ pub fn wake() {
   @shown.wake()
 }
 
-pub fn start_over() { @shown = Scene() }
+pub fn start_over() {
+  @shown = Scene()
+  play_at_normal()
+}
 
 pub fn begin(next: Experiment) { @shown.begin(next) }

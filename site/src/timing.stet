@@ -3,6 +3,13 @@ import ./watch { ticks_a_second }
 
 pub const ticks_a_tenth = ticks_a_second / 10
 
+// `rate` is how many of the show's seconds go by in a real one.
+pub table Speed | title: Str | rate: F64 {
+  slow          | "Slow"     | 0.25
+  normal        | "Normal"   | 1.0
+  fast          | "Fast"     | 4.0
+}
+
 // The latest tenth that has been reached, which is what the clock shows.
 pub fn tenth_before(time: Int) -> Int {
   claim result * ticks_a_second <= time * 10 < (result + 1) * ticks_a_second

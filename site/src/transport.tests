@@ -1,5 +1,7 @@
 import test_tabs { css, wait }
-import ./helpers { clock, open_page, run_until, so_far }
+import ./helpers {
+  all_but_chain, clock, grab, lean, numbers, open_page, pace, point, readings, run_until, so_far,
+}
 
 with test_tabs
 
@@ -35,4 +37,114 @@ test "each fresh start puts the clock back, and only an experiment sets it going
   expect clock(tab) == 0.0
   wait(2s)
   expect clock(tab).is_near(later, 0.15)
+}
+
+test "Fast runs four times as fast, and the rhythms and the nod stay in the show's time" {
+  tab = open_page()
+  tab.click("Fast")
+  tab.click("Sway at Edith’s rhythm")
+  wait(7s)
+  expect clock(tab).is_near(28.0, 0.5) and pace(tab) == "Playing at Fast"
+  expect tab.has_text(css("#prediction"), "The strongest rhythm is 81,")
+  expect so_far(tab) == "So far: Edith (19.8 s)."
+}
+
+test "Slow runs at a quarter" {
+  tab = open_page()
+  tab.click("Slow")
+  tab.click("Sway at Edith’s rhythm")
+  wait(8s)
+  expect clock(tab).is_near(2.0, 0.15)
+}
+
+test "a pause freezes the show, while the prediction still follows a chain" {
+  set_time_limit(2m)
+  tab = open_page()
+  tab.click("Sway at Edith’s rhythm")
+  run_until(tab, 10.0)
+  tab.click("Pause")
+  (time, seen) = (clock(tab), all_but_chain(tab, "nobody"))
+  wait(30s)
+  expect clock(tab) == time and all_but_chain(tab, "nobody") == seen
+  expect tab.texts(css("#prediction strong")) == ["Edith"]
+  tab.type("Edith’s chain", "30")
+  expect tab.texts(css("#prediction"))
+    == ["Predicted sleeper: Leon. The strongest rhythm is 81, and the nearest chain prefers 86."]
+  tab.type("Edith’s chain", "55")
+  expect pace(tab) == "Paused at Normal"
+  tab.click("Play")
+  run_until(tab, 20.0)
+  expect so_far(tab) == "So far: Edith (19.8 s)."
+}
+
+test "P on the stage pauses and plays, once however long it's held, and stops the ring too" {
+  tab = open_page()
+  tab.focus(css("#stage"))
+  tab.key_down("p")
+  tab.key_repeat("p")
+  tab.key_up("p")
+  ring = numbers(tab, "#guide", "transform")
+  wait(1s)
+  expect pace(tab) == "Paused at Normal" and numbers(tab, "#guide", "transform") == ring
+  tab.press("shift+p")
+  wait(1s)
+  expect pace(tab) == "Playing at Normal" and numbers(tab, "#guide", "transform") != ring
+}
+
+test "leading the watch plays at Normal, but letting go doesn't" {
+  tab = open_page()
+  tab.click(each("Slow", "Fast"))
+  tab.click("Pause")
+  tab.press_in(css("#stage"), "space")
+  expect tab.is_visible("Play")
+  match each("left", "right", "3", "pointer") {
+    "pointer" => grab(tab)
+    key => tab.press(key)
+  }
+
+  expect pace(tab) == "Playing at Normal"
+}
+
+test "pausing or leaving Normal ends a drag of the gold watch, and lets go" {
+  set_time_limit(2m)
+  control = each("p", "Pause", "Slow", "Fast", "Normal")
+  tab = open_page()
+  grab(tab)
+  point(tab, 631.0, 190.0)
+  if control == "p" { tab.press_in(css("#stage"), "p") } else { tab.press_in(control, "enter") }
+  as_set = pace(tab)
+  point(tab, 570.0, 190.0)
+  expect tab.is_disabled("Let go") == (control != "Normal") and pace(tab) == as_set
+}
+
+test "pausing or leaving Normal keeps a hand that a key has led" {
+  tab = open_page()
+  tab.press_in(css("#stage"), "right")
+  tab.click("Pause")
+  tab.click("Fast")
+  tab.click("Play")
+  wait(1s)
+  expect lean(tab, "own") == 19.6
+}
+
+test "pausing keeps a steady sway that was set during a drag" {
+  tab = open_page()
+  grab(tab)
+  tab.type("Steady sway", "90")
+  tab.press_in("Pause", "enter")
+  expect readings(tab)[1] == "90 swings a minute"
+}
+
+test "waking and experiments keep the speed and a pause, and starting over plays at Normal" {
+  tab = open_page()
+  tab.click("Fast")
+  tab.click("Pause")
+  for button in ["Wake everyone", "Back and forth", "Two rhythms", "All alike"] {
+    tab.click(button)
+    wait(1s)
+    expect clock(tab) == 0.0 and pace(tab) == "Paused at Fast"
+  }
+
+  tab.click("Start over")
+  expect pace(tab) == "Playing at Normal"
 }
