@@ -10,6 +10,7 @@ import ./show { Show }
 import ./stage { Stage }
 import ./strip { Strip }
 import ./theater
+import ./timeline { Timeline }
 import ./transport { Transport }
 
 // These say which parts of the page may change or reset the show, and cover handlers that are added
@@ -19,9 +20,10 @@ claim never uses Show.set_tension except [controls.TheCord, Experiments]
 claim never uses Show.wake except [controls.Sleepers, Experiments]
 claim never uses Show.new except [theater.opening_show, Experiments]
 
-// Stopping the show or changing its speed has to see to any drag of the gold watch first.
+// Stopping the show, changing its speed or going back has to see to any drag of the gold watch first.
 claim never uses theater.set_paused except [gestures.toggle_pause]
 claim never uses theater.set_speed except [gestures.set_speed]
+claim never uses theater.go_to except [gestures.go_to]
 
 var plan = plan_for_window()
 
@@ -54,6 +56,7 @@ view Page() {
       <p id="caption" role="status">{@caption}</p>
       <Stage plan={@plan}/>
       <Transport/>
+      <Timeline/>
       <Strip plan={@plan}/>
     </div>
     <aside>

@@ -120,7 +120,7 @@ test "starting over gives the page as it opened, whatever was set" {
   tab.click(Experiment.all[each(0..3)].title)
   tab.type("Aim for", "Ada")
   sliders = [("Ada’s chain", 20), ("Her own chain", 30), ("Tightness", 1), ("Steady sway", 134)]
-  expect tab.count(css("input")) == sliders.size
+  expect tab.count(css("aside input")) == sliders.size
   for (slider, value) in sliders { tab.type(slider, "{value}") }
   wait(12s)
   expect not sleepers(tab).is_empty()

@@ -36,16 +36,16 @@ fn on_stage(event: PointerEvent, plan: Layout) -> Point {
 }
 
 pub fn press(event: PointerEvent, plan: Layout) {
-  claim theater.shown.show.differs_only_in_grip(old theater.shown.show)
+  claim theater.tape.shown.show.differs_only_in_grip(old theater.tape.shown.show)
 
   // Pressing a volunteer doesn't even disturb her hand.
   claim if @drags.get(event.id) is not some(:swaying) {
-    identical(theater.shown.show, old theater.shown.show)
+    identical(theater.tape.shown.show, old theater.tape.shown.show)
   }
 
   if event.button != 0 { return }
   point = on_stage(event, plan)
-  knot = plan.knot_under(point, theater.shown.show.cord)
+  knot = plan.knot_under(point, theater.tape.shown.show.cord)
   if Volunteer.all.first_where(who => who.knot == knot) is some(who) {
     take_chain(event.id, who, point.y)
   } else if not is_swaying() {
@@ -55,19 +55,19 @@ pub fn press(event: PointerEvent, plan: Layout) {
 
 fn take_chain(id: Int, who: Volunteer, y: F64) {
   // The drag is of the one who's chosen, and starts from their own length.
-  spec own = theater.shown.show.cord.watches[who.knot].length
-  claim theater.shown.chosen == who
+  spec own = theater.tape.shown.show.cord.watches[who.knot].length
+  claim theater.tape.shown.chosen == who
     and identical(@drags.get(id), some(Drag.adjusting(who, y, own, own)))
-  claim identical(theater.shown.show, old theater.shown.show)
+  claim identical(theater.tape.shown.show, old theater.tape.shown.show)
 
   theater.choose(who)
-  length = theater.shown.show.watch_of(who).length
+  length = theater.tape.shown.show.watch_of(who).length
   @drags[id] = :adjusting(who, y, length, length)
 }
 
 fn take_watch(id: Int, point: Point, plan: Layout) {
-  claim @drags.get(id) is some(:swaying) and theater.shown.show.hand.grip is :led(_)
-  claim theater.shown.show.differs_only_in_grip(old theater.shown.show)
+  claim @drags.get(id) is some(:swaying) and theater.tape.shown.show.hand.grip is :led(_)
+  claim theater.tape.shown.show.differs_only_in_grip(old theater.tape.shown.show)
 
   forget_sway()
   @drags[id] = :swaying
@@ -75,7 +75,7 @@ fn take_watch(id: Int, point: Point, plan: Layout) {
 }
 
 fn is_swaying() -> Bool {
-  Drag.swaying.has_hold(theater.shown.show) and @drags.any((_, drag) => drag is :swaying)
+  Drag.swaying.has_hold(theater.tape.shown.show) and @drags.any((_, drag) => drag is :swaying)
 }
 
 fn lead_to(point: Point, plan: Layout) {
@@ -86,14 +86,14 @@ pub fn move(event: PointerEvent, plan: Layout) {
   // A drag that began on a volunteer changes only their chain, wherever the pointer goes.
   claim match (old @drags).get(event.id) {
     some(:adjusting(who, _, _, _)) =>
-      theater.shown.show.differs_only_in_chain(old theater.shown.show, who.knot)
-    some(:swaying) => theater.shown.show.differs_only_in_grip(old theater.shown.show)
-    none => identical(theater.shown.show, old theater.shown.show)
+      theater.tape.shown.show.differs_only_in_chain(old theater.tape.shown.show, who.knot)
+    some(:swaying) => theater.tape.shown.show.differs_only_in_grip(old theater.tape.shown.show)
+    none => identical(theater.tape.shown.show, old theater.tape.shown.show)
   }
 
   // A pointer has no say over a hand that has let go, or is keeping a steady sway.
-  claim if (old theater.shown.show).hand.grip is not :led(_) {
-    identical(theater.shown.show.hand, (old theater.shown.show).hand)
+  claim if (old theater.tape.shown.show).hand.grip is not :led(_) {
+    identical(theater.tape.shown.show.hand, (old theater.tape.shown.show).hand)
   }
 
   // A move starts no drag, and never hands one over to another watch.
@@ -102,7 +102,7 @@ pub fn move(event: PointerEvent, plan: Layout) {
   }
 
   drag = @drags.get(event.id) else return
-  if not drag.has_hold(theater.shown.show) {
+  if not drag.has_hold(theater.tape.shown.show) {
     _ = @drags.swap_remove(event.id)
     return
   }
@@ -125,15 +125,15 @@ fn dragged(length: Length, distance: F64) -> Length {
 
 pub fn release(event: PointerEvent) {
   claim if (old @drags).get(event.id) is some(:swaying)
-      and (old theater.shown.show).hand.grip is :led(_) {
-    theater.shown.show.hand.grip is :open
-      and theater.shown.show.differs_only_in_grip(old theater.shown.show)
+      and (old theater.tape.shown.show).hand.grip is :led(_) {
+    theater.tape.shown.show.hand.grip is :open
+      and theater.tape.shown.show.differs_only_in_grip(old theater.tape.shown.show)
   } else {
-    identical(theater.shown.show, old theater.shown.show)
+    identical(theater.tape.shown.show, old theater.tape.shown.show)
   }
 
   drag = @drags.swap_remove(event.id) else return
-  if drag is :swaying and drag.has_hold(theater.shown.show) { theater.set_grip(:open) }
+  if drag is :swaying and drag.has_hold(theater.tape.shown.show) { theater.set_grip(:open) }
 }
 
 fn forget_sway() { @drags.retain((_, drag) => drag is not :swaying) }
@@ -158,6 +158,11 @@ pub fn set_speed(speed: Speed) {
   theater.set_speed(speed)
 }
 
+pub fn go_to(tenth: Int) {
+  end_sway()
+  theater.go_to(tenth)
+}
+
 pub fn press_key(event: KeyEvent) {
   if event.alt or event.ctrl or event.meta { return }
   if obey_key(event.key, event.repeat) { event.prevent_default() }
@@ -165,7 +170,7 @@ pub fn press_key(event: KeyEvent) {
 
 // Returns false if the stage has no use for this key. The digits 1 to 9 span the hand's reach.
 fn obey_key(key: Str, is_repeat: Bool) -> Bool {
-  claim theater.shown.show.differs_only_in_grip(old theater.shown.show)
+  claim theater.tape.shown.show.differs_only_in_grip(old theater.tape.shown.show)
 
   match key {
     "ArrowLeft" => theater.lead(-steady_width)

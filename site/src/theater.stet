@@ -7,6 +7,7 @@ import ./hand { Grip }
 import ./prediction { predict }
 import ./scene { Scene }
 import ./spectrum { analyze }
+import ./tape { Tape }
 import ./timing { Speed }
 import ./watch { tick }
 
@@ -17,21 +18,21 @@ const longest_frame = 0.25
 fn opening_show() -> Scene { Scene() }
 
 // A proof can't see into a live value, so code that has claims reads the var itself.
-pub var shown = opening_show()
+pub var tape = Tape(opening_show())
 
 // These say only how soon the next tick comes.
 pub var speed = Speed.normal
 pub var is_paused = false
 
-pub live running = @shown.show
-pub live motion = @shown.motion
-pub live chosen = @shown.chosen
-pub live tempo = @shown.tempo
-pub live experiment = @shown.experiment
-pub live guide_phase = @shown.guide_phase
+pub live running = @tape.shown.show
+pub live motion = @tape.shown.motion
+pub live chosen = @tape.shown.chosen
+pub live tempo = @tape.shown.tempo
+pub live experiment = @tape.shown.experiment
+pub live guide_phase = @tape.shown.guide_phase
 
 // In tenths of a second.
-pub live clock = timing.tenth_before(@shown.time)
+pub live clock = timing.tenth_before(@tape.shown.time)
 
 pub live chosen_length = @running.watch_of(@chosen).length
 pub live is_holding = @running.hand.grip is not :open
@@ -50,21 +51,33 @@ task keep_time {
     last_frame = now
     while owed >= tick {
       owed -= tick
-      if @shown.is_waiting { @shown.move_ring() } else { @shown.step() }
+      @tape.advance()
     }
   }
 }
 
 pub fn set_speed(next: Speed) {
-  claim identical(@shown, old @shown)
+  claim identical(@tape.shown, old @tape.shown)
 
   @speed = next
 }
 
 pub fn set_paused(next: Bool) {
-  claim identical(@shown, old @shown)
+  claim identical(@tape.shown, old @tape.shown)
 
   @is_paused = next
+}
+
+pub fn go_to(tenth: Int) {
+  @tape.go_to(tenth)
+  @is_paused = true
+}
+
+// Each of her changes goes through here, and makes the moment that's shown the present.
+fn change(make: fn(edit Scene)) {
+  var scene = @tape.shown
+  make(edit scene)
+  @tape.amend(scene)
 }
 
 fn play_at_normal() {
@@ -73,27 +86,29 @@ fn play_at_normal() {
 }
 
 pub fn choose(who: Volunteer) {
-  claim @shown.chosen == who
-    and identical(@shown.show, old @shown.show)
-    and identical(@shown.motion, old @shown.motion)
-  claim if who == old @shown.chosen {
-    @shown.experiment == old @shown.experiment
+  claim @tape.shown.chosen == who
+    and identical(@tape.shown.show, old @tape.shown.show)
+    and identical(@tape.shown.motion, old @tape.shown.motion)
+  claim if who == old @tape.shown.chosen {
+    @tape.shown.experiment == old @tape.shown.experiment
   } else {
-    @shown.experiment is none
+    @tape.shown.experiment is none
   }
 
-  @shown.choose(who)
+  if who != @tape.shown.chosen { change((edit scene) => scene.choose(who)) }
 }
 
 pub fn set_grip(grip: Grip) {
-  claim identical(@shown.show.hand.grip, grip) and @shown.show.differs_only_in_grip(old @shown.show)
+  claim identical(@tape.shown.show.hand.grip, grip) and @tape.shown.show.differs_only_in_grip(old @tape.shown.show)
 
-  @shown.set_grip(grip)
+  // Her own hand always takes over from a replay, even where that has it in the same place.
+  if @tape.is_looking_back() and grip is not :led(_) and grip == @tape.shown.show.hand.grip { return }
+  change((edit scene) => scene.set_grip(grip))
 }
 
 // Her own hand needs real time.
 pub fn lead(target: F64) {
-  claim @shown.show.hand.grip is :led(_) and @shown.show.differs_only_in_grip(old @shown.show)
+  claim @tape.shown.show.hand.grip is :led(_) and @tape.shown.show.differs_only_in_grip(old @tape.shown.show)
   claim @speed == :normal and not @is_paused
 
   set_grip(:led(target))
@@ -101,29 +116,37 @@ pub fn lead(target: F64) {
 }
 
 pub fn set_length(knot: Knot, length: Length) {
-  claim @shown.show.cord.watches[knot].length == length
-  claim @shown.show.differs_only_in_chain(old @shown.show, knot)
-    and identical(@shown.motion, old @shown.motion)
+  claim @tape.shown.show.cord.watches[knot].length == length
+  claim @tape.shown.show.differs_only_in_chain(old @tape.shown.show, knot)
+    and identical(@tape.shown.motion, old @tape.shown.motion)
 
-  @shown.set_length(knot, length)
+  if length == @tape.shown.show.cord.watches[knot].length { return }
+  change((edit scene) => scene.set_length(knot, length))
 }
 
 pub fn set_tension(tension: Tension) {
-  claim @shown.show.cord.tension == tension and @shown.show.differs_only_in_tension(old @shown.show)
+  claim @tape.shown.show.cord.tension == tension and @tape.shown.show.differs_only_in_tension(old @tape.shown.show)
 
-  @shown.set_tension(tension)
+  if @tape.is_looking_back() and tension == @tape.shown.show.cord.tension { return }
+  change((edit scene) => scene.set_tension(tension))
 }
 
 pub fn wake() {
-  claim @shown.show.has_settings_of(old @shown.show)
-  claim every who: Volunteer { @shown.show.mind_of(who).streak == 0 }
+  claim @tape.shown.show.has_settings_of(old @tape.shown.show)
+  claim every who: Volunteer { @tape.shown.show.mind_of(who).streak == 0 }
 
-  @shown.wake()
+  var scene = @tape.shown
+  scene.wake()
+  @tape = Tape(scene)
 }
 
 pub fn start_over() {
-  @shown = Scene()
+  @tape = Tape(Scene())
   play_at_normal()
 }
 
-pub fn begin(next: Experiment) { @shown.begin(next) }
+pub fn begin(next: Experiment) {
+  var scene = @tape.shown
+  scene.begin(next)
+  @tape = Tape(scene)
+}

@@ -1,0 +1,245 @@
+import test_tabs { BrowserTab, css, wait }
+import ./helpers {
+  clock, drop, grab, lean, open_page, pace, point, readings, run_until, sleepers, so_far, sway,
+}
+
+with test_tabs
+
+fn is_looking_back(tab: BrowserTab) -> Bool {
+  tab.is_visible("Looking back. A change here replaces what came after.")
+}
+
+// The seconds at the slider's two ends.
+fn ends(tab: BrowserTab) -> List<F64> {
+  ["min", "max"].map(end => tab.attribute("Time", end)?.to_float() else panic("it has no {end}"))
+}
+
+// Sways at Edith's rhythm, and pauses once the clock has reached `seconds`.
+fn open_swayed_page(seconds: F64) -> BrowserTab {
+  tab = open_page()
+  tab.click("Fast")
+  tab.click("Sway at Edith’s rhythm")
+  run_until(tab, seconds)
+  tab.click("Pause")
+  tab
+}
+
+// All that the page says and draws of a moment.
+fn moment(tab: BrowserTab) -> List<Text> {
+  var seen = tab.texts(css("#caption, #stage, #clock, #prediction, .peak, aside"))
+  seen += tab.texts(css(".experiments [aria-pressed=true]"))
+  for control in ["Aim for", "Steady sway", "Her own chain", "Tightness"] {
+    seen.push(tab.value(control))
+  }
+
+  for (selector, attribute) in [
+    ("#watch-own", "transform"), ("#watch-edith", "transform"), ("#watch-ada .links", "y2"),
+    ("#sparks-5", "stroke-dashoffset"), (".trace", "points"), (".strengths", "points"),
+    ("#history-own", "points"), ("#history-edith", "points"),
+  ] {
+    seen.push(tab.attribute(css(selector), attribute) else panic("{selector} is missing"))
+  }
+
+  seen
+}
+
+test "going back pauses, and shows Edith awake until her time" {
+  set_time_limit(2m)
+  tab = open_swayed_page(25.0)
+  (left, present) = (clock(tab), moment(tab))
+  tab.click("Play")
+  tab.type("Time", "17.0")
+  expect pace(tab) == "Paused at Fast" and clock(tab) == 17.0 and is_looking_back(tab)
+  expect tab.texts(css("#sitter-edith .streak, #tally")) == ["6", "0 of 12 asleep"]
+  expect tab.has_text(css("#caption"), "Can you put Edith to sleep?")
+  tab.type("Time", "19.7")
+  expect tab.texts(css("#sitter-edith .streak")) == ["9"] and sleepers(tab).is_empty()
+  tab.type("Time", "19.8")
+  expect sleepers(tab) == [:edith] and ends(tab) == [0.0, left]
+  tab.type("Time", "{left}")
+  expect moment(tab) == present and not is_looking_back(tab)
+}
+
+test "a looser cord at an earlier moment replaces what came after, and is replayed" {
+  set_time_limit(3m)
+  both = "So far: Edith (14.6 s) and Ada (15.8 s)."
+  tab = open_swayed_page(25.0)
+  tab.type("Time", "4.9")
+  before = moment(tab)
+  tab.type("Time", "5.0")
+  tab.type("Tightness", "2")
+  expect ends(tab) == [0.0, 5.0] and not is_looking_back(tab) and pace(tab) == "Paused at Fast"
+  tab.click("Play")
+  run_until(tab, 20.0)
+  expect so_far(tab) == both
+  expect tab.texts(css("#caption")) == ["Oops! Ada nodded off, and she was aiming for Edith."]
+  tab.type("Time", "5.0")
+  expect tab.value("Tightness") == "2"
+  tab.type("Time", "4.9")
+  expect moment(tab) == before
+  tab.type("Time", "4.0")
+  expect tab.value("Tightness") == "6"
+  tab.click("Normal")
+  tab.click("Play")
+  always(
+    () => tab.value("Tightness") == if clock(tab) < 5.0 { "6" } else { "2" },
+    () => run_until(tab, 6.0),
+  )
+
+  tab.click("Fast")
+  run_until(tab, 17.0)
+  expect so_far(tab) == both and is_looking_back(tab)
+  run_until(tab, 22.0)
+  expect not is_looking_back(tab) and ends(tab) == [0.0, clock(tab)]
+}
+
+test "her own swaying is replayed, until a key takes over at Normal" {
+  set_time_limit(3m)
+  tab = open_page()
+  sway(tab, 87, 25)
+  listed = so_far(tab)
+  expect sleepers(tab) == [:leon]
+  tab.type("Time", "0.0")
+  expect sleepers(tab).is_empty() and not tab.is_disabled("Let go")
+  tab.click("Fast")
+  tab.click("Play")
+  run_until(tab, 20.0)
+  expect so_far(tab) == listed and tab.has_text(css("#prediction"), "The strongest rhythm is 87,")
+  tab.click("Pause")
+  tab.press_in(css("#stage"), each("left", "right"))
+  expect pace(tab) == "Playing at Normal" and not is_looking_back(tab)
+}
+
+test "going back brings back an experiment that she ended" {
+  set_time_limit(2m)
+  tab = open_page()
+  tab.click("Pause")
+  tab.click("Back and forth")
+  expect pace(tab) == "Paused at Normal" and clock(tab) == 0.0
+  at_first = moment(tab)
+  tab.click("Play")
+  run_until(tab, 20.0)
+  tab.type("Aim for", "Basil")
+  expect so_far(tab) == "So far: Iris (9.0 s)."
+  tab.type("Time", "3.0")
+  expect tab.texts(css(".experiments [aria-pressed=true]")) == ["Back and forth"]
+  expect tab.has_text(css("#caption"), "Her chain matches Iris’s.")
+  expect tab.value("Aim for") == "iris" and sleepers(tab).is_empty()
+
+  // Her hand is open already, so this is no change.
+  tab.press_in(css("#stage"), "space")
+  tab.type("Time", "0.0")
+  expect moment(tab) == at_first and ends(tab)[1] >= 20.0
+}
+
+test "the slider covers the last two minutes, and waking everyone forgets them" {
+  set_time_limit(3m)
+  tab = open_swayed_page(150.0)
+  expect ends(tab)[1] == clock(tab) and ends(tab)[0].is_near(clock(tab) - 120.0, 1e-9)
+  expect so_far(tab) == "So far: Edith (19.8 s)."
+  oldest = ends(tab)[0]
+  tab.type("Time", "{oldest}")
+  expect clock(tab) == oldest and sleepers(tab) == [:edith]
+  tab.click("Wake everyone")
+  expect clock(tab) == 0.0 and ends(tab) == [0.0, 0.0] and tab.is_disabled("Time")
+  expect pace(tab) == "Paused at Fast" and not is_looking_back(tab)
+  tab.click("Start over")
+  expect pace(tab) == "Playing at Normal"
+}
+
+test "the same person, the same value, a pause and a speed drop nothing" {
+  tab = open_swayed_page(6.0)
+  (left, present) = (clock(tab), moment(tab))
+  tab.type("Time", "2.0")
+  tab.type("Aim for", "Edith")
+  for slider in ["Edith’s chain", "Her own chain", "Tightness", "Steady sway"] {
+    tab.type(slider, tab.value(slider))
+  }
+
+  for button in ["Sway at Edith’s rhythm", "Slow", "Play", "Pause", "Normal"] { tab.click(button) }
+  expect is_looking_back(tab)
+  tab.type("Time", "{left}")
+  expect moment(tab) == present
+}
+
+test "each kind of change makes an earlier moment the present, paused or in a replay" {
+  set_time_limit(2m)
+  tab = open_swayed_page(6.0)
+  tab.type("Time", "2.0")
+  if each(false, true) { tab.click("Play") }
+  as_set = pace(tab)
+  match each("Aim for", "Edith’s chain", "Her own chain", "Steady sway", "Let go") {
+    "Aim for" => tab.type("Aim for", "Ada")
+    "Let go" => tab.click("Let go")
+    slider => tab.type(slider, "90")
+  }
+
+  expect ends(tab) == [0.0, 2.0] and not is_looking_back(tab) and pace(tab) == as_set
+}
+
+test "after a change, a hand that was leading stays where it was led" {
+  tab = open_page()
+  tab.press_in(css("#stage"), "right")
+  wait(2s)
+  tab.press("left")
+  wait(2s)
+  tab.type("Time", "1.0")
+  tab.type("Edith’s chain", "30")
+  tab.click("Play")
+  wait(4s)
+  expect lean(tab, "own") == 19.6 and drop(tab, "edith") == 30.0
+}
+
+test "going back ends a drag, and lets go at the present and not in the past" {
+  set_time_limit(2m)
+  tab = open_page()
+  grab(tab)
+  point(tab, 631.0, 190.0)
+  wait(2s)
+
+  // A steady sway has already taken the watch from this drag, but the past has it led.
+  is_steady = each(false, true)
+  if is_steady { tab.type("Steady sway", "90") }
+  left = clock(tab)
+  tab.type("Time", "1.0")
+  point(tab, 570.0, 190.0)
+  tab.pointer_up()
+  expect is_looking_back(tab) and lean(tab, "own") == 14.0 and not tab.is_disabled("Let go")
+  tab.type("Time", "{left}")
+  expect tab.is_disabled("Let go") != is_steady
+}
+
+test "on the stage, pressing the one she's aiming for drops nothing, and dragging them does" {
+  tab = open_swayed_page(3.0)
+  tab.type("Time", "1.0")
+  point(tab, 406.0, 500.0)
+  tab.pointer_down()
+  point(tab, 406.0, 504.0)
+  expect is_looking_back(tab)
+  point(tab, 406.0, 461.0)
+  expect ends(tab) == [0.0, 1.0] and readings(tab)[0].starts_with("45 cm")
+}
+
+test "the slider follows the clock, and answers the keys and the pointer" {
+  set_time_limit(2m)
+  tab = open_swayed_page(10.0)
+  left = clock(tab)
+  expect tab.bounding_box("Time").width > 200.0 and tab.value("Time").to_float() == left
+  tab.press_in("Time", "left")
+  expect clock(tab).is_near(left - 0.1, 1e-9) and is_looking_back(tab)
+  tab.press("home")
+  tab.press("right")
+  expect clock(tab) == 0.1 and tab.attribute("Time", "aria-valuetext") == "0.1 s"
+  tab.press("end")
+  expect clock(tab) == left and not is_looking_back(tab)
+
+  box = tab.bounding_box("Time")
+  tab.click("Play")
+  tab.point_at("Time", box.width / 2.0, box.height / 2.0)
+  tab.pointer_down()
+  tab.pointer_up()
+  expect clock(tab).is_near(left / 2.0, 0.2) and pace(tab) == "Paused at Fast"
+  tab.click("Play")
+  run_until(tab, 14.0)
+  expect tab.value("Time").to_float() == clock(tab)
+}
