@@ -3,8 +3,8 @@ main {
   grid-template-columns: minmax(0, 1fr) 18.5rem;
   gap: 0.75rem 1rem;
 
-  /* This is as wide as it can be while the stage and the strip both fit in the window. */
-  max-width: clamp(73rem, 148vh + 6rem, 100rem);
+  /* This is as wide as it can be while the stage, the bar and the strip all fit in the window. */
+  max-width: clamp(73rem, 148vh, 100rem);
   margin: 0 auto;
   padding: 0.75rem 1.25rem 3rem;
 }
@@ -15,9 +15,22 @@ header p { margin: 0; color: var(--dim); font: italic 1.1rem var(--font-heading)
 
 .theater, aside { border: 1px solid var(--rule); border-radius: 15px; background: var(--panel); }
 
-.theater { container-type: inline-size; }
+.theater {
+  container-type: inline-size;
+  display: grid;
+  grid-template:
+    "caption caption"
+    "stage stage"
+    "transport timeline"
+    "strip strip"
+    "prediction prediction" / auto minmax(0, 1fr);
+  align-content: start;
+}
+
+.pinned { display: contents; }
 
 #caption {
+  grid-area: caption;
   display: grid;
   place-items: center;
   box-sizing: content-box;
@@ -32,7 +45,9 @@ aside {
   display: grid;
   grid-template-columns: repeat(auto-fit, minmax(15rem, 1fr));
   gap: 1rem 2rem;
-  align-content: space-between;
+
+  /* The list of sleepers grows, and mustn't move the sliders above it. */
+  align-content: start;
   padding: 0.9rem 1rem;
 }
 
@@ -47,10 +62,20 @@ aside {
   #caption { min-height: 2lh; font-size: 1rem; }
 }
 
+@media (max-width: 699px) {
+  .theater { display: block; }
+  .pinned { display: block; }
+}
+
 @media (max-width: 479px) {
   #caption { min-height: 3lh; padding-inline: 0; }
 
   /* The stage can stick only within its parent's box, so that has to be the whole page. */
   main { display: block; }
   .theater { display: contents; }
+}
+
+/* On a phone the controls are far below, so these stay in view while they're used. */
+@media (max-width: 479px) and (min-height: 640px) {
+  .pinned { position: sticky; top: 0; z-index: 1; background: var(--night); box-shadow: 0 4px 12px #0008; }
 }

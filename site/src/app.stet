@@ -8,7 +8,7 @@ import ./layout { Layout }
 import ./report
 import ./show { Show }
 import ./stage { Stage }
-import ./strip { Strip }
+import ./strip { Prediction, Strip }
 import ./theater
 import ./timeline { Timeline }
 import ./transport { Transport }
@@ -20,7 +20,8 @@ claim never uses Show.set_tension except [controls.TheCord, Experiments]
 claim never uses Show.wake except [controls.Sleepers, Experiments]
 claim never uses Show.new except [theater.opening_show, Experiments]
 
-// Stopping the show, changing its speed or going back has to see to any drag of the gold watch first.
+// Stopping the show, changing its speed or going back has to see to any drag of the gold watch
+// first.
 claim never uses theater.set_paused except [gestures.toggle_pause]
 claim never uses theater.set_speed except [gestures.set_speed]
 claim never uses theater.go_to except [gestures.go_to]
@@ -54,8 +55,11 @@ view Page() {
     </header>
     <div class="theater">
       <p id="caption" role="status">{@caption}</p>
-      <Stage plan={@plan}/>
-      <Transport/>
+      <div class="pinned">
+        <Stage plan={@plan}/>
+        <Transport/>
+        <Prediction/>
+      </div>
       <Timeline/>
       <Strip plan={@plan}/>
     </div>

@@ -1,6 +1,6 @@
-import test_tabs { css, wait }
+import test_tabs { BrowserTab, css, wait }
 import ./cast { Volunteer }
-import ./helpers { lean, numbers, open_page, sleepers, sway }
+import ./helpers { lean, numbers, open_page, run_until, sleepers, sway }
 
 with test_tabs
 
@@ -112,6 +112,54 @@ test "every screen shows the whole stage, and leaves a fifth of its height to sc
       expect (box.width / box.height).is_near(picture[2] / picture[3], 0.01)
     }
   }
+}
+
+// Each of these is wholly in a window that's 800 high, and none covers another.
+fn expect_in_view(tab: BrowserTab, targets: [Text]) {
+  boxes = targets.map(target => tab.bounding_box(target))
+  for i, box in boxes {
+    expect box.y >= 0.0 and box.y + box.height <= 800.0
+    expect not boxes[..i].any(other => other.overlaps(box))
+  }
+}
+
+test "at 1280 by 800, the stage, the prediction and the controls of time show without scrolling" {
+  set_time_limit(2m)
+  tab = open_page()
+  tab.resize(1280, 800)
+  parts: List<Text> = [css("h1"), css("#stage"), css("#prediction"), css("#clock"), "Time", "Fast"]
+  expect_in_view(tab, parts + ["Pause"])
+  tab.click("Fast")
+  tab.click("All alike")
+  run_until(tab, 22.0)
+  tab.type("Time", "21.0")
+  expect_in_view(tab, parts + ["Play", css("#looking-back")])
+}
+
+test "on a phone, the prediction, the clock and Pause stay in view while the panel is used" {
+  set_time_limit(2m)
+  tab = open_page()
+  tab.resize(390, 800)
+  tab.click("Sway at Edith’s rhythm")
+  wait(3s)
+  pinned: List<Text> = [css("#stage"), css("#prediction"), css("#clock"), "Pause"]
+  for control in ["Sway at Edith’s rhythm", "Wake everyone", "Aim for", "Time"] {
+    tab.focus(control)
+    expect_in_view(tab, pinned + [control])
+  }
+}
+
+test "neither the sleepers' times nor looking back moves a slider" {
+  set_time_limit(2m)
+  tab = open_page()
+  tab.resize(each(320, 390, 700, 1280), 3000)
+  tab.click("Fast")
+  tab.click("All alike")
+  at_first = tab.bounding_boxes(css("input"))
+  run_until(tab, 22.0)
+  expect tab.bounding_boxes(css("input")) == at_first
+  tab.type("Time", "21.0")
+  expect tab.bounding_boxes(css("input")) == at_first
 }
 
 test "no run of clicks and keys makes the page panic" {

@@ -63,7 +63,7 @@ view Subject() {
 view HerWatch() {
   live reading = match theater.running.hand.grip {
     :steady(rhythm) => "{rhythm} swings a minute"
-    :mixed(stronger, weaker) => "{stronger} and {weaker} at once"
+    :mixed(stronger, weaker) => "{stronger} and {weaker} swings a minute at once"
     :open | :led(_) => "off"
   }
 
@@ -74,7 +74,7 @@ view HerWatch() {
         <Icon name={icons.hand}/>"Let go"
       </button>
     </div>
-    <Setting label="Steady sway" reading={@reading}>
+    <Setting label="Steady sway" reading={@reading} is_stacked={true}>
       <input
         type="range"
         aria-label="Steady sway"

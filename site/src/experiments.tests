@@ -25,6 +25,7 @@ test "Iris's watch takes her motion, and hands it back" {
 test "two rhythms put two people to sleep, and the stronger one is predicted" {
   tab = open_page()
   tab.click("Two rhythms")
+  expect readings(tab)[1] == "70 and 125 swings a minute at once"
   wait(40s)
   expect tab.texts(css(".peak")) == ["70", "125"]
   expect tab.texts(css("#prediction strong")) == ["Hugo"]

@@ -1,7 +1,7 @@
 footer {
   grid-column: 1 / -1;
   display: grid;
-  grid-template-columns: repeat(auto-fit, minmax(16rem, 1fr));
+  grid-template-columns: repeat(auto-fit, minmax(15rem, 1fr));
   gap: 1.25rem 2.5rem;
   padding: 1.25rem 1rem 0;
 }

@@ -16,7 +16,13 @@ live widths = theater.motion.widths
 pub view History() {
   <section>
     <h2>"Where the motion is"</h2>
-    <small>"The swing of each watch, with hers in gold"</small>
+    <small class="legend">
+      "Each watch’s swing"
+      <span id="key-own" class="key">"Hers"</span>
+      <span id="key-chosen" class="key" style.color={looks.of(theater.chosen).color}>
+        "{theater.chosen.title}’s"
+      </span>
+    </small>
     <svg
       viewBox="0 0 262 122"
       role="img"

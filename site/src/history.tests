@@ -1,4 +1,4 @@
-import test_tabs { BrowserTab, wait }
+import test_tabs { BrowserTab, css, wait }
 import ./helpers { numbers, open_page, widest_lean }
 
 with test_tabs
@@ -19,4 +19,12 @@ test "the chart gives the width of the swings that are on the stage" {
   expect charted(tab, "felix") < 1.0
   tab.click("Wake everyone")
   expect charted(tab, "edith") == 0.0
+}
+
+test "the chart names her line and the chosen volunteer's, in their color" {
+  tab = open_page()
+  expect tab.texts(css(".key")) == ["Hers", "Edith’s"]
+  tab.type("Aim for", "Basil")
+  expect tab.texts(css(".key")) == ["Hers", "Basil’s"]
+  expect tab.attribute(css("#key-chosen"), "style") == tab.attribute(css("#pin-basil"), "style")
 }

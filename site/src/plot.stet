@@ -47,6 +47,31 @@ pub fn rows(places: [F64], gap: F64) -> List<Int> {
   rows
 }
 
+// Moves labels apart along a line from 0 to `width`, until each is `gap` from the next. The places
+// are in order. A crowd is pushed each way by half, so that it stays around its own place.
+pub fn spread(places: [F64], gap: F64, width: F64) -> List<F64> {
+  rightward = pushed_right(places, gap, width)
+  leftward = mirrored(pushed_right(mirrored(places, width), gap, width), width)
+  List.filled_by(places.size, i => (rightward[i] + leftward[i]) / 2.0)
+}
+
+fn mirrored(places: [F64], width: F64) -> List<F64> {
+  places.reversed().map(place => width - place)
+}
+
+fn pushed_right(places: [F64], gap: F64, width: F64) -> List<F64> {
+  var moved = List<F64>()
+  for i, place in places {
+    room_for_the_rest = F64(places.size - 1 - i) * gap
+    leftmost = if moved.last() is some(previous) { previous + gap } else { 0.0 }
+    moved.push(min(max(place, leftmost), width - room_for_the_rest))
+  }
+
+  moved
+}
+
+expect spread([0.0, 1.0, 50.0, 99.0, 100.0], 10.0, 100.0) == [0.0, 10.0, 50.0, 90.0, 100.0]
+expect spread([30.0, 30.0, 30.0], 10.0, 100.0) == [20.0, 30.0, 40.0]
 expect rows([0.0, 20.0, 8.0, 12.0, 50.0], 10.0) == [0, 0, 1, 2, 0]
 expect line([0.0, 2.0, -1.0], 10.0, 3.0) == "0.0 0.0 5.0 -6.0 10.0 3.0"
 expect along_strip(30.0) == 0.0 and along_strip(1200.0) == 1.0

@@ -1,5 +1,6 @@
 /* From the front, the layers are a spotlight, the shadows in the wings and the curtain's folds. */
 #stage {
+  grid-area: stage;
   display: block;
   width: 100%;
   cursor: ns-resize;
@@ -28,8 +29,3 @@
 
 .handle { fill: transparent; cursor: grab; }
 #stage:active { cursor: grabbing; }
-
-/* On a phone the controls are far below, so the stage stays in view while they're used. */
-@media (max-width: 479px) and (min-height: 640px) {
-  #stage { position: sticky; top: 0; z-index: 1; box-shadow: 0 4px 12px #0008; }
-}

@@ -61,7 +61,9 @@ pub view Stage(plan: Layout) {
     }
     <Guide own={@hangings[middle]}/>
     <PocketWatch id="watch-own" hanging={@hangings[middle]} size={gold_size} color="#f0c767"/>
-    if theater.is_paused { <text id="paused" x={plan.width / 2.0} y="31">"Paused"</text> }
+    if theater.is_paused {
+      <text id="paused" x={plan.width / 2.0} y="31">"Paused"</text>
+    }
     <rect
       class="handle"
       x={plan.width / 2.0 - plan.grip_margin()}

@@ -1,14 +1,23 @@
 section {
+  grid-area: strip;
   display: grid;
   grid-template-columns: minmax(0, 240fr) minmax(0, 640fr);
   gap: 0.35rem 1.1rem;
-  padding: 0.65rem 0.9rem;
+  padding: 0.65rem 0.9rem 0.35rem;
   border-top: 1px solid var(--rule);
 }
 
 h2 { margin-bottom: 0.3rem; }
 svg { display: block; width: 100%; overflow: visible; }
-p { grid-column: 1 / -1; margin: 0; text-align: center; font-variant-numeric: tabular-nums; }
+
+p {
+  grid-area: prediction;
+  box-sizing: content-box;
+  margin: 0;
+  padding: 0 0.9rem 0.65rem;
+  text-align: center;
+  font-variant-numeric: tabular-nums;
+}
 
 text { fill: currentColor; font-size: 11.5px; text-anchor: middle; }
 polyline { fill: none; stroke: currentColor; stroke-width: 1.6; stroke-linejoin: round; }
@@ -38,5 +47,5 @@ polyline { fill: none; stroke: currentColor; stroke-width: 1.6; stroke-linejoin:
   section { grid-template-columns: minmax(0, 1fr); }
   small { display: block; }
   .movement { order: 1; }
-  p { order: -1; min-height: 3lh; }
+  p { min-height: 3lh; padding-bottom: 0.2rem; }
 }

@@ -30,14 +30,17 @@ pub view Strip(plan: Layout) {
       </h2>
       <Rhythms peaks={@main_peaks} width={if plan == :wide { 640.0 } else { 370.0 }}/>
     </div>
-    <p id="prediction">
-      match theater.predicted {
-        :too_faint => "Her hand has no rhythm, so nobody is predicted."
-        :drifting => "Her hand is only drifting, so nobody is predicted."
-        :matched(who, rhythm) => <Verdict who={who} rhythm={rhythm}/>
-      }
-    </p>
   </section>
+}
+
+pub view Prediction() {
+  <p id="prediction">
+    match theater.predicted {
+      :too_faint => "Her hand has no rhythm, so nobody is predicted."
+      :drifting => "Her hand is only drifting, so nobody is predicted."
+      :matched(who, rhythm) => <Verdict who={who} rhythm={rhythm}/>
+    }
+  </p>
 }
 
 view Verdict(who: Volunteer, rhythm: Rhythm) {

@@ -47,7 +47,10 @@ task keep_time {
   var last_frame = await Window.next_frame(), owed = 0.0
   loop {
     now = await Window.next_frame()
-    if not @is_paused { owed += min((now - last_frame) / 1000.0, longest_frame) * @speed.rate }
+    if not @is_paused {
+      owed += min((now - last_frame) / 1000.0, longest_frame) * @speed.rate
+    }
+
     last_frame = now
     while owed >= tick {
       owed -= tick
@@ -99,16 +102,21 @@ pub fn choose(who: Volunteer) {
 }
 
 pub fn set_grip(grip: Grip) {
-  claim identical(@tape.shown.show.hand.grip, grip) and @tape.shown.show.differs_only_in_grip(old @tape.shown.show)
+  claim identical(@tape.shown.show.hand.grip, grip)
+    and @tape.shown.show.differs_only_in_grip(old @tape.shown.show)
 
   // Her own hand always takes over from a replay, even where that has it in the same place.
-  if @tape.is_looking_back() and grip is not :led(_) and grip == @tape.shown.show.hand.grip { return }
+  if @tape.is_looking_back() and grip is not :led(_) and grip == @tape.shown.show.hand.grip {
+    return
+  }
+
   change((edit scene) => scene.set_grip(grip))
 }
 
 // Her own hand needs real time.
 pub fn lead(target: F64) {
-  claim @tape.shown.show.hand.grip is :led(_) and @tape.shown.show.differs_only_in_grip(old @tape.shown.show)
+  claim @tape.shown.show.hand.grip is :led(_)
+    and @tape.shown.show.differs_only_in_grip(old @tape.shown.show)
   claim @speed == :normal and not @is_paused
 
   set_grip(:led(target))
@@ -125,7 +133,8 @@ pub fn set_length(knot: Knot, length: Length) {
 }
 
 pub fn set_tension(tension: Tension) {
-  claim @tape.shown.show.cord.tension == tension and @tape.shown.show.differs_only_in_tension(old @tape.shown.show)
+  claim @tape.shown.show.cord.tension == tension
+    and @tape.shown.show.differs_only_in_tension(old @tape.shown.show)
 
   if @tape.is_looking_back() and tension == @tape.shown.show.cord.tension { return }
   change((edit scene) => scene.set_tension(tension))

@@ -1,5 +1,16 @@
-.timeline { display: grid; padding: 0.2rem 0.9rem; }
+.timeline { grid-area: timeline; display: grid; padding: 0.2rem 0.9rem; }
 input { width: 100%; margin: 0; accent-color: var(--gold); }
 
-/* Its line is kept while it's empty, so that the slider doesn't move in mid-stroke. */
-#looking-back { min-height: 1lh; color: var(--gold); text-align: center; }
+small { line-height: 1rem; text-align: center; }
+#looking-back { color: var(--gold); }
+
+/* The warning goes as she makes a change, and mustn't move the slider that she's making it with. */
+@media (max-width: 379px) {
+  small { min-height: 2lh; }
+}
+
+/* The middle of the slider's thumb stops short of each end by half its width. */
+#nods { width: calc(100% - 16px); height: 18px; margin-inline: 8px; overflow: visible; pointer-events: none; }
+.nod line { stroke: currentColor; stroke-width: 1.5; }
+.nod circle { fill: currentColor; }
+.nod text { fill: var(--night); font-size: 10.5px; font-weight: 700; text-anchor: middle; }

@@ -1,7 +1,16 @@
 // The slider that goes back over the last two minutes.
 import ./gestures
+import ./looks
+import ./plot
+import ./report
 import ./theater
-import ./timing { seconds }
+import ./timing { seconds, tenth_after }
+
+// This share of the slider, in percent, is room for a mark on the narrowest screen.
+const mark_gap = 6.0
+
+// These are the present's, so a nod keeps its mark while she looks at a time before it.
+live nods = theater.tape.present().show.nods
 
 pub view Timeline() {
   live first = theater.tape.first_tenth
@@ -12,6 +21,7 @@ pub view Timeline() {
   live thumb = if @is_looking_back { min(theater.clock, @last - 1) } else { @last }
 
   <div class="timeline">
+    <Marks first={@first} last={@last}/>
     <input
       type="range"
       aria-label="Time"
@@ -23,8 +33,34 @@ pub view Timeline() {
       disabled={@first == @last and not @is_looking_back}
       on.input={gestures.go_to(timing.nearest_tenth(value))}
     />
-    <small id="looking-back" role="status">
-      if @is_looking_back { "Looking back. A change here replaces what came after." }
+    <small>
+      if not @is_looking_back { "Time, for up to two minutes back" }
+      <span id="looking-back" role="status">
+        if @is_looking_back { "Looking back. A change here replaces what came after." }
+      </span>
     </small>
   </div>
+}
+
+// Marks that would cover each other stand side by side, and each one's stem points to its time.
+view Marks(first: Int, last: Int) {
+  live marked = @nods.filter(nod => tenth_after(nod.time) >= first)
+  live places = @marked.map(nod => percent_along(tenth_after(nod.time), first, last))
+  live heads = plot.spread(@places, mark_gap, 100.0)
+
+  <svg id="nods" role="img" aria-label="Nods on the slider: {report.names_and_times(@marked)}">
+    for i, nod in @marked key nod.who {
+      head = "{@heads[i].to_fixed(2)}%"
+      <g id="nod-{nod.who.name}" class="nod" style.color={looks.of(nod.who).color}>
+        <line x1={head} y1="14" x2="{@places[i].to_fixed(2)}%" y2="24"/>
+        <circle cx={head} cy="8" r="7.5"/>
+        <text x={head} y="11.8">{nod.who.title.first_bytes(1)}</text>
+      </g>
+    }
+  </svg>
+}
+
+// A nod in the tenth that's under way is at the right end, which is the present.
+fn percent_along(tenth: Int, first: Int, last: Int) -> F64 {
+  if tenth >= last { 100.0 } else { 100.0 * F64(tenth - first) / F64(last - first) }
 }

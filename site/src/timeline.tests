@@ -1,4 +1,4 @@
-import test_tabs { BrowserTab, css, wait }
+import test_tabs { BrowserTab, becomes_true, css, wait }
 import ./helpers {
   clock, drop, grab, lean, open_page, pace, point, readings, run_until, sleepers, so_far, sway,
 }
@@ -13,6 +13,8 @@ fn is_looking_back(tab: BrowserTab) -> Bool {
 fn ends(tab: BrowserTab) -> List<F64> {
   ["min", "max"].map(end => tab.attribute("Time", end)?.to_float() else panic("it has no {end}"))
 }
+
+fn marks(tab: BrowserTab) -> List<Text> { tab.texts(css(".nod")) }
 
 // Sways at Edith's rhythm, and pauses once the clock has reached `seconds`.
 fn open_swayed_page(seconds: F64) -> BrowserTab {
@@ -52,6 +54,7 @@ test "going back pauses, and shows Edith awake until her time" {
   expect pace(tab) == "Paused at Fast" and clock(tab) == 17.0 and is_looking_back(tab)
   expect tab.texts(css("#sitter-edith .streak, #tally")) == ["6", "0 of 12 asleep"]
   expect tab.has_text(css("#caption"), "Can you put Edith to sleep?")
+  expect marks(tab) == ["E"]
   tab.type("Time", "19.7")
   expect tab.texts(css("#sitter-edith .streak")) == ["9"] and sleepers(tab).is_empty()
   tab.type("Time", "19.8")
@@ -69,9 +72,10 @@ test "a looser cord at an earlier moment replaces what came after, and is replay
   tab.type("Time", "5.0")
   tab.type("Tightness", "2")
   expect ends(tab) == [0.0, 5.0] and not is_looking_back(tab) and pace(tab) == "Paused at Fast"
+  expect marks(tab).is_empty()
   tab.click("Play")
   run_until(tab, 20.0)
-  expect so_far(tab) == both
+  expect so_far(tab) == both and marks(tab) == ["E", "A"]
   expect tab.texts(css("#caption")) == ["Oops! Ada nodded off, and she was aiming for Edith."]
   tab.type("Time", "5.0")
   expect tab.value("Tightness") == "2"
@@ -136,7 +140,7 @@ test "the slider covers the last two minutes, and waking everyone forgets them" 
   set_time_limit(3m)
   tab = open_swayed_page(150.0)
   expect ends(tab)[1] == clock(tab) and ends(tab)[0].is_near(clock(tab) - 120.0, 1e-9)
-  expect so_far(tab) == "So far: Edith (19.8 s)."
+  expect so_far(tab) == "So far: Edith (19.8 s)." and marks(tab).is_empty()
   oldest = ends(tab)[0]
   tab.type("Time", "{oldest}")
   expect clock(tab) == oldest and sleepers(tab) == [:edith]
@@ -242,4 +246,30 @@ test "the slider follows the clock, and answers the keys and the pointer" {
   tab.click("Play")
   run_until(tab, 14.0)
   expect tab.value("Time").to_float() == clock(tab)
+}
+
+test "a mark has its sleeper's color, and points to their time until that leaves the slider" {
+  set_time_limit(3m)
+  tab = open_swayed_page(138.0)
+  expect tab.attribute(css("#nod-edith"), "style") == tab.attribute(css("#pin-edith"), "style")
+  along = (19.8 - ends(tab)[0]) / 120.0 * 100.0
+  expect tab.attribute(css("#nod-edith line"), "x2") == "{along.to_fixed(2)}%"
+  tab.click("Normal")
+  tab.click("Play")
+  always(() => marks(tab).is_empty() == (ends(tab)[0] > 19.8), () => run_until(tab, 141.0))
+}
+
+test "twelve nods at nearly one time have twelve marks, none of which covers another" {
+  set_time_limit(2m)
+  tab = open_page()
+  tab.click("Fast")
+  tab.click("All alike")
+  expect becomes_true(10s, () => marks(tab).size == 12)
+  tab.click("Pause")
+  for width in [320, 390, 700, 1000, 1280] {
+    tab.resize(width, 800)
+    heads = tab.bounding_boxes(css(".nod circle"))
+    for i in 1..12 { expect heads[i - 1].x + heads[i - 1].width <= heads[i].x }
+    expect heads[0].x >= 0.0 and not tab.overflows_horizontally(css("html"))
+  }
 }

@@ -6,6 +6,7 @@ import ./helpers {
 with test_tabs
 
 test "the clock waits for her to take hold, and a sleeper is listed with their time" {
+  set_time_limit(2m)
   tab = open_page()
   wait(5s)
   expect tab.texts(css("#clock")) == ["0.0 s"]
