@@ -9,6 +9,7 @@ import ./report
 import ./show { Show }
 import ./stage { Stage }
 import ./strip { Prediction, Strip }
+import ./tape { Tape }
 import ./theater
 import ./timeline { Timeline }
 import ./transport { Transport }
@@ -19,6 +20,16 @@ claim never uses Show.set_length except [controls.ChainSlider, gestures.move, Ex
 claim never uses Show.set_tension except [controls.TheCord, Experiments]
 claim never uses Show.wake except [controls.Sleepers, Experiments]
 claim never uses Show.new except [theater.opening_show, Experiments]
+
+// Only a fresh start forgets the past, and only a change of hers replaces any of it.
+claim never uses Tape.new except [theater.opening_show, controls.Sleepers, Experiments]
+
+claim never uses Tape.amend except [
+  theater.choose,
+  theater.set_grip,
+  theater.set_length,
+  theater.set_tension,
+]
 
 // Stopping the show, changing its speed or going back has to see to any drag of the gold watch
 // first.

@@ -33,7 +33,9 @@ pub view Explanation() {
     <section>
       <h2>"Can I go back?"</h2>
       <p>
-        "Pause at any time, or press "<kbd>"P"</kbd>" on the stage. Slide Time to see any moment of "
+        "Pause at any time, or press "
+        <kbd>"P"</kbd>
+        " on the stage. Slide Time to see any moment of "
         "the last two minutes, where each letter marks a nod. Play replays what happened, and then "
         "carries on. To try it differently, change a chain, the cord, her aim or her hold while you’re "
         "looking back. That replaces all that came after."

@@ -22,6 +22,11 @@ spec fn Drag.knot(self) -> Knot {
 // Each pointer that's down has its own drag, so one finger can change a chain while another sways.
 var drags = Map<Int, Drag>()
 
+// The gold watch is dragged only in the present and in real time, so letting go drops nothing.
+tested claim if @drags.any((_, drag) => drag is :swaying) {
+  theater.speed == :normal and not theater.is_paused and not theater.tape.is_looking_back()
+}
+
 // A drag is over once a control has changed what it held, or it would undo that control's work.
 fn Drag.has_hold(self, show: Show) -> Bool {
   match self {
@@ -145,6 +150,17 @@ fn let_go() {
 
 // A drag of the gold watch needs real time. A hand that a key has led stays where it is.
 fn end_sway() {
+  spec was_dragging = (old theater.tape).shown.show.hand.grip is :led(_)
+    and any _, drag in old @drags { drag is :swaying }
+  claim if was_dragging {
+    theater.tape.shown.show.hand.grip is :open
+  } else {
+    identical(theater.tape, old theater.tape)
+  }
+
+  // Otherwise a pointer that's still down could take hold of a hand in the past.
+  claim every _, drag in @drags { drag is not :swaying }
+
   if is_swaying() { let_go() } else { forget_sway() }
 }
 

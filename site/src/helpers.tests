@@ -62,7 +62,7 @@ pub fn run_until(tab: BrowserTab, seconds: F64) {
 // Says "Paused" or "Playing", and the speed that's chosen.
 pub fn pace(tab: BrowserTab) -> Text {
   is_paused = tab.texts(css("#stage #paused")) == ["Paused"]
-  expect tab.is_visible("Play") == is_paused and tab.is_visible("Pause") != is_paused
+  expect tab.texts(css("button.toggle")) == [if is_paused { "Play" } else { "Pause" }]
   speed = tab.texts(css("[aria-label=Speed] [aria-pressed=true]")).join(" ")
   if is_paused { "Paused at {speed}" } else { "Playing at {speed}" }
 }

@@ -21,10 +21,45 @@ pub type Tape {
 
   // The earliest moment that she can go back to.
   pub readonly first_tenth: Int = 0,
+
+  // What was there at each tick before the present. It's only for proofs, and isn't stored.
+  pub readonly past: ProofOnly<List<Scene>> = proof_only([]),
+}
+  claim @past.size == (@set_aside else @shown).time
+  claim every time, scene in @past { scene.time == time and not scene.is_waiting }
+  // Looking back shows exactly what was there.
+  claim if @set_aside is not none {
+    @first_tenth * ticks_a_tenth <= @shown.time < @past.size
+      and identical(@shown, @past[@shown.time])
+  }
+  // Nothing is kept from more than 121 seconds ago, and at most one scene for each tick since.
+  claim @first_tenth >= 0 and 0 <= @past.size / ticks_a_tenth - @first_tenth <= 1200
+  claim every time, _ in @stills { oldest_still(@first_tenth) <= time < @past.size }
+  // Each moment on the tape can be had again, and so can the present once it has passed.
+  claim can_replay(@stills, @past, oldest_still(@first_tenth))
+  claim @is_changed
+    or @past.size % ticks_a_second == 0
+    or identical(@set_aside else @shown, stepped(@past[@past.size - 1]))
+
+spec fn oldest_still(first_tenth: Int) -> Int { first_tenth / 10 * ticks_a_second }
+
+fn stepped(take scene: Scene) -> Scene {
+  if not scene.is_waiting { scene.step() }
+  scene
+}
+
+spec fn can_replay(stills: Map<Int, Scene>, past: [Scene], from: Int) -> Bool {
+  from >= 0 and every time in from..past.size {
+    match stills.get(time) {
+      some(still) => identical(still, past[time])
+      none => time % ticks_a_second != 0 and identical(past[time], stepped(past[time - 1]))
+    }
+  }
 }
 
 pub fn Tape.new(take opening: Scene) -> Tape {
   require opening.time == 0
+  claim identical(result.shown, opening) and result.past.is_empty()
 
   Tape { shown: opening }
 }
@@ -38,10 +73,37 @@ pub fn Tape.present(self) -> read Scene {
 // This tenth stands for the present itself, which may be a few ticks later.
 pub fn Tape.last_tenth(self) -> Int { tenth_before(@present().time) }
 
+// She may be looking at another moment, but she can still reach all that she could.
+pub spec fn Tape.has_lost_nothing_of(self, earlier: Tape) -> Bool {
+  identical(@past, earlier.past)
+    and identical(@present(), earlier.present())
+    and @first_tenth == earlier.first_tenth
+}
+
+// All before the moment that she was looking at is as it was, and as far within reach.
+pub spec fn Tape.keeps_the_past_of(self, earlier: Tape) -> Bool {
+  time = earlier.shown.time
+  @shown.time == time
+    and identical(@past[..time], earlier.past[..time])
+    and @first_tenth == earlier.first_tenth
+}
+
 fn second_before(time: Int) -> Int { time - time % ticks_a_second }
 
 // Moves on by a tick, whether that's live or a replay.
 pub fn Tape.advance(edit self) {
+  spec was = old @shown
+  claim @shown.time == if was.is_waiting { 0 } else { was.time + 1 }
+  claim if was.is_waiting { identical(@shown.show, was.show) and @shown.is_waiting }
+  claim if (old self).is_looking_back() { @has_lost_nothing_of(old self) }
+
+  // A live tick depends on nothing but the scene, and only what's over two minutes old is lost.
+  claim if not was.is_waiting and not (old self).is_looking_back() {
+    identical(@shown, stepped(was))
+      and identical(@past, old @past + [was])
+      and @first_tenth == max(old @first_tenth, @shown.time * 10 / ticks_a_second - 1200)
+  }
+
   if @shown.is_waiting {
     @shown.move_ring()
   } else if not @is_looking_back() {
@@ -54,19 +116,21 @@ pub fn Tape.advance(edit self) {
 }
 
 fn Tape.record(edit self) {
-  is_whole_second = @shown.time % ticks_a_second == 0
-  if is_whole_second or @is_changed { @stills[@shown.time] = @shown }
+  proved require not @shown.is_waiting and not @is_looking_back()
+
+  if @is_changed or @shown.time % ticks_a_second == 0 { @stills[@shown.time] = @shown }
   @is_changed = false
-  @shown.step()
+  @past = proof_only(@past + [@shown])
+  @shown = stepped(@shown)
   @first_tenth = max(@first_tenth, tenth_before(@shown.time) - span)
-  if is_whole_second {
+  if @shown.time % ticks_a_second == 0 {
     oldest = second_before(@first_tenth * ticks_a_tenth)
     @stills.retain((time, _) => time >= oldest)
   }
 }
 
 fn replay(edit scene: Scene, stills: Map<Int, Scene>) {
-  if stills.get(scene.time + 1) is some(still) { scene = still } else { scene.step() }
+  scene = stills.get(scene.time + 1) else stepped(scene)
 }
 
 fn Tape.return_to_present(edit self) {
@@ -75,20 +139,33 @@ fn Tape.return_to_present(edit self) {
 
 // Shows the moment on the tape that's nearest to this one.
 pub fn Tape.go_to(edit self, tenth: Int) {
+  claim @has_lost_nothing_of(old self)
+  claim if tenth >= @last_tenth() { not @is_looking_back() }
+  claim if @first_tenth <= tenth < @last_tenth() {
+    identical(@shown, @past[tenth * ticks_a_second / 10])
+  }
+
   @return_to_present()
   nearest = max(tenth, @first_tenth)
   if nearest >= @last_tenth() { return }
   time = nearest * ticks_a_tenth
   var scene = @stills.get(second_before(time)) else panic("each second has a still")
-  while scene.time < time { replay(edit scene, @stills) }
+  while scene.time < time {
+    invariant second_before(time) <= scene.time <= time and identical(scene, @past[scene.time])
+
+    replay(edit scene, @stills)
+  }
+
   @set_aside = replace(edit @shown, scene)
 }
 
 // Puts a changed scene in place of the one that's shown, and makes it the present.
 pub fn Tape.amend(edit self, take changed: Scene) {
   require changed.time == @shown.time
+  claim identical(@shown, changed) and not @is_looking_back() and @keeps_the_past_of(old self)
 
   if @is_looking_back() { @stills.retain((time, _) => time < changed.time) }
+  @past = proof_only(@past[..changed.time])
   @set_aside = none
   @is_changed = true
   @shown = changed

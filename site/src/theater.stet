@@ -15,10 +15,10 @@ import ./watch { tick }
 const longest_frame = 0.25
 
 // Only the page's first show comes from here, so that a claim can say who may start another.
-fn opening_show() -> Scene { Scene() }
+fn opening_show() -> Tape { Tape(Scene()) }
 
 // A proof can't see into a live value, so code that has claims reads the var itself.
-pub var tape = Tape(opening_show())
+pub var tape = opening_show()
 
 // These say only how soon the next tick comes.
 pub var speed = Speed.normal
@@ -60,18 +60,20 @@ task keep_time {
 }
 
 pub fn set_speed(next: Speed) {
-  claim identical(@tape.shown, old @tape.shown)
+  claim identical(@tape, old @tape)
 
   @speed = next
 }
 
 pub fn set_paused(next: Bool) {
-  claim identical(@tape.shown, old @tape.shown)
+  claim identical(@tape, old @tape)
 
   @is_paused = next
 }
 
 pub fn go_to(tenth: Int) {
+  claim @tape.has_lost_nothing_of(old @tape) and @is_paused
+
   @tape.go_to(tenth)
   @is_paused = true
 }
@@ -81,6 +83,17 @@ fn change(make: fn(edit Scene)) {
   var scene = @tape.shown
   make(edit scene)
   @tape.amend(scene)
+}
+
+// Setting what's already set drops nothing, and anything else makes that moment the present. Either
+// way, all before it is left alone.
+spec fn follows_a_setting(now: Tape, earlier: Tape, is_same: Bool) -> Bool {
+  now.keeps_the_past_of(earlier)
+    and if is_same and earlier.is_looking_back() {
+      identical(now, earlier)
+    } else {
+      not now.is_looking_back()
+    }
 }
 
 fn play_at_normal() {
@@ -98,12 +111,16 @@ pub fn choose(who: Volunteer) {
     @tape.shown.experiment is none
   }
 
+  claim follows_a_setting(@tape, old @tape, who == old @tape.shown.chosen)
+
   if who != @tape.shown.chosen { change((edit scene) => scene.choose(who)) }
 }
 
 pub fn set_grip(grip: Grip) {
   claim identical(@tape.shown.show.hand.grip, grip)
     and @tape.shown.show.differs_only_in_grip(old @tape.shown.show)
+  spec is_same = grip is not :led(_) and grip == old @tape.shown.show.hand.grip
+  claim follows_a_setting(@tape, old @tape, is_same)
 
   // Her own hand always takes over from a replay, even where that has it in the same place.
   if @tape.is_looking_back() and grip is not :led(_) and grip == @tape.shown.show.hand.grip {
@@ -117,7 +134,7 @@ pub fn set_grip(grip: Grip) {
 pub fn lead(target: F64) {
   claim @tape.shown.show.hand.grip is :led(_)
     and @tape.shown.show.differs_only_in_grip(old @tape.shown.show)
-  claim @speed == :normal and not @is_paused
+  claim @speed == :normal and not @is_paused and not @tape.is_looking_back()
 
   set_grip(:led(target))
   play_at_normal()
@@ -127,6 +144,8 @@ pub fn set_length(knot: Knot, length: Length) {
   claim @tape.shown.show.cord.watches[knot].length == length
   claim @tape.shown.show.differs_only_in_chain(old @tape.shown.show, knot)
     and identical(@tape.shown.motion, old @tape.shown.motion)
+  spec is_same = length == (old @tape.shown.show).cord.watches[knot].length
+  claim follows_a_setting(@tape, old @tape, is_same)
 
   if length == @tape.shown.show.cord.watches[knot].length { return }
   change((edit scene) => scene.set_length(knot, length))
@@ -135,6 +154,7 @@ pub fn set_length(knot: Knot, length: Length) {
 pub fn set_tension(tension: Tension) {
   claim @tape.shown.show.cord.tension == tension
     and @tape.shown.show.differs_only_in_tension(old @tape.shown.show)
+  claim follows_a_setting(@tape, old @tape, tension == old @tape.shown.show.cord.tension)
 
   if @tape.is_looking_back() and tension == @tape.shown.show.cord.tension { return }
   change((edit scene) => scene.set_tension(tension))
@@ -143,6 +163,7 @@ pub fn set_tension(tension: Tension) {
 pub fn wake() {
   claim @tape.shown.show.has_settings_of(old @tape.shown.show)
   claim every who: Volunteer { @tape.shown.show.mind_of(who).streak == 0 }
+  claim @tape.past.is_empty() and @speed == old @speed and @is_paused == old @is_paused
 
   var scene = @tape.shown
   scene.wake()
@@ -150,11 +171,15 @@ pub fn wake() {
 }
 
 pub fn start_over() {
+  claim @tape.past.is_empty() and @speed == :normal and not @is_paused
+
   @tape = Tape(Scene())
   play_at_normal()
 }
 
 pub fn begin(next: Experiment) {
+  claim @tape.past.is_empty() and @speed == old @speed and @is_paused == old @is_paused
+
   var scene = @tape.shown
   scene.begin(next)
   @tape = Tape(scene)

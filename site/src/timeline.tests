@@ -248,6 +248,34 @@ test "the slider follows the clock, and answers the keys and the pointer" {
   expect tab.value("Time").to_float() == clock(tab)
 }
 
+test "a slider that has the focus keeps up with the show, so a key goes back from the present" {
+  tab = open_swayed_page(2.0)
+  tab.click("Play")
+  expect tab.bounding_box("Time").width > 200.0
+  tab.focus("Time")
+  run_until(tab, 5.0)
+  left = clock(tab)
+  tab.press("left")
+  expect clock(tab).is_near(left - 0.1, 1e-9) and pace(tab) == "Paused at Fast"
+}
+
+test "the slider reaches the present from a replay that's paused in the same tenth" {
+  tab = open_swayed_page(1.0)
+  tab.click("Slow")
+  tab.click("Play")
+  run_until(tab, 2.5)
+  wait(200ms)
+  tab.click("Pause")
+  (left, present) = (clock(tab), moment(tab))
+  tab.type("Time", "2.3")
+  tab.click("Play")
+  run_until(tab, left)
+  tab.click("Pause")
+  expect clock(tab) == left and is_looking_back(tab)
+  tab.press_in("Time", "end")
+  expect moment(tab) == present and not is_looking_back(tab)
+}
+
 test "a mark has its sleeper's color, and points to their time until that leaves the slider" {
   set_time_limit(3m)
   tab = open_swayed_page(138.0)
@@ -272,4 +300,84 @@ test "twelve nods at nearly one time have twelve marks, none of which covers ano
     for i in 1..12 { expect heads[i - 1].x + heads[i - 1].width <= heads[i].x }
     expect heads[0].x >= 0.0 and not tab.overflows_horizontally(css("html"))
   }
+}
+
+test "each moment is just as it first was, both before a replay and after it" {
+  set_time_limit(3m)
+  tab = open_page()
+  tab.click("Two rhythms")
+  var seen = List<(F64, List<Text>)>()
+  for (control, value) in [
+    ("Tightness", "1"), ("Aim for", "Ada"), ("Ada’s chain", "73"), ("Steady sway", "70"),
+  ] {
+    // A change at a whole tenth needs her to be at one.
+    wait(2s)
+    tab.type("Time", (clock(tab) - 1.0).to_fixed(1))
+    tab.type(control, value)
+    seen.push((clock(tab), moment(tab)))
+    tab.click("Play")
+  }
+
+  wait(1s)
+  for (time, was) in reverse seen {
+    tab.type("Time", "{time}")
+    expect moment(tab) == was
+  }
+
+  tab.click("Play")
+  wait(10s)
+  for (time, was) in seen {
+    tab.type("Time", "{time}")
+    expect moment(tab) == was
+  }
+}
+
+// Loosens the cord at 1.0 s, and gives the moment at 3.0 s.
+fn loosened(speed: Str, idle: Duration, pauses: Int) -> List<Text> {
+  tab = open_page()
+  tab.click(speed)
+  wait(idle)
+  tab.click("Sway at Edith’s rhythm")
+  run_until(tab, 1.5)
+  tab.type("Time", "1.0")
+  tab.type("Tightness", "2")
+  tab.click("Play")
+  for _ in 0..pauses {
+    wait(130ms)
+    tab.click("Pause")
+    wait(370ms)
+    tab.click("Play")
+  }
+
+  run_until(tab, 3.5)
+  tab.type("Time", "3.0")
+  seen = moment(tab)
+  tab.close()
+  seen
+}
+
+test "neither the speed, nor pauses, nor a wait before she starts changes what happens" {
+  set_time_limit(3m)
+  plain = loosened("Normal", 0s, 0)
+  expect loosened("Slow", 730ms, 2) == plain and loosened("Fast", 1.3s, 3) == plain
+}
+
+test "memory doesn't grow once the slider is full" {
+  set_time_limit(5m)
+  tab = open_page()
+  tab.set_frame_rate(4)
+  tab.click("Fast")
+  tab.click("All alike")
+  var sizes = List<Int>()
+  for seconds in [150, 60] {
+    for round in 0..seconds / 10 {
+      tab.type("Tightness", "{5 + round % 2}")
+      wait(2.5s)
+    }
+
+    sizes.push(tab.memory())
+  }
+
+  // A minute's scenes take some 300 KB.
+  expect clock(tab) > 200.0 and sizes[1] - sizes[0] < 30_000
 }

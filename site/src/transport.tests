@@ -97,7 +97,7 @@ test "leading the watch plays at Normal, but letting go doesn't" {
   tab.click(each("Slow", "Fast"))
   tab.click("Pause")
   tab.press_in(css("#stage"), "space")
-  expect tab.is_visible("Play")
+  expect pace(tab).starts_with("Paused") and not pace(tab).ends_with("Normal")
   match each("left", "right", "3", "pointer") {
     "pointer" => grab(tab)
     key => tab.press(key)
