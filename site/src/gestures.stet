@@ -158,6 +158,8 @@ fn end_sway() {
     identical(theater.tape, old theater.tape)
   }
 
+  claim theater.tape.shown.show.differs_only_in_grip(old theater.tape.shown.show)
+
   // Otherwise a pointer that's still down could take hold of a hand in the past.
   claim every _, drag in @drags { drag is not :swaying }
 
@@ -165,11 +167,15 @@ fn end_sway() {
 }
 
 pub fn toggle_pause() {
+  claim theater.tape.shown.show.differs_only_in_grip(old theater.tape.shown.show)
+
   if not theater.is_paused { end_sway() }
   theater.set_paused(not theater.is_paused)
 }
 
 pub fn set_speed(speed: Speed) {
+  claim theater.tape.shown.show.differs_only_in_grip(old theater.tape.shown.show)
+
   if speed != :normal { end_sway() }
   theater.set_speed(speed)
 }
