@@ -47,13 +47,13 @@ slower counts. The best match is predicted even if they're asleep. Their name is
 
 **A volunteer nods off only after ten wide swings in a row.** A swing is one trip out from the
 middle and back, and is wide if it reaches 9 cm. A narrow one starts the count again. A sleeper
-stays asleep until everyone is woken or the stage is set afresh.
+stays asleep until everyone is woken, the stage is set afresh or she goes back to before their nod.
 
 - Proved, in mind.stet and show.stet: at each tick a volunteer follows their own watch alone, their
   count changes only when a swing ends, every return to the middle ends one, and each is measured
   afresh. Over any history of swings, their count is full exactly if it has a full run of wide ones.
   Within a show, only time and waking change a count, and only waking ends a sleep.
-- Proved, in theater.stet: each of the page's ticks moves every count on by just that rule.
+- Proved, in scene.stet and tape.stet: each tick of the clock moves every count on by just that rule.
 - Proved, in show.stet: the list that the tally and the caption come from names each sleeper once,
   and nobody who's awake. A new sleeper goes at its end.
 - Only tested: the numbers ten and 9 cm, and that a full count is shown as sleep.
@@ -69,9 +69,10 @@ stays asleep until everyone is woken or the stage is set afresh.
   steady sway or an open hand, and releasing the one that leads the watch lets go.
 - Proved or checked by the compiler, in app.stet, stage.stet and controls.stet, for every handler:
   apart from the buttons at the top, nothing makes a new show, and only a drag or a chain's slider
-  sets a chain. A slider sets only the chain that it's drawn for. Neither it nor the stage wakes
-  anyone or sets the tension. These claims name the show's methods, so a new method needs adding to
-  them, and theater.stet could get round them by calling `opening_show` again.
+  sets a chain, though going back and replaying show the chains as they were. A slider sets only the
+  chain that it's drawn for. Neither it nor the stage wakes anyone or sets the tension. These claims
+  name the show's methods, so a new method needs adding to them, and theater.stet could get round
+  them by calling `opening_show` again.
 - Only tested: that a press, a drag, a key or a slider does anything at all, whom a press picks, the
   length that a drag gives, that a chain's drag ends when a control sets that chain, and that one
   stroke of a slider stays with one chain.
@@ -80,10 +81,9 @@ stays asleep until everyone is woken or the stage is set afresh.
 meant. Choosing a different volunteer, in the list or on the stage, ends the experiment, and earlier
 nods stay meant. Choosing the one she's already aiming for ends nothing.
 
-- Proved, in show.stet and theater.stet: a new nod has her aim, or counts as meant if an experiment
-  is running. A tick or a choice changes no earlier nod, and a choice ends the experiment exactly if
-  it changes her aim.
-- Only tested: that nothing else moves her aim off a running experiment's subject.
+- Proved, in show.stet, scene.stet and theater.stet: a new nod has her aim, or counts as meant if an
+  experiment is running. A tick or a choice changes no earlier nod, and a choice ends the experiment
+  exactly if it changes her aim. No experiment runs while she's aiming for anyone but its subject.
 
 **After a "Bravo!", the caption follows her aim.** It ends "Pick someone else." while she's aiming for
 a sleeper, and otherwise "Now for Basil.", with that person's name. This is only tested.
@@ -105,24 +105,52 @@ It waits at 0.0 until she takes hold of the gold watch or an experiment starts, 
 the ring moves. "Wake everyone", an experiment and "Start over" put it back to 0.0, and forget the
 past. The first two keep the speed and any pause, and "Start over" plays at Normal.
 
+- Proved, in timing.stet, scene.stet, tape.stet and theater.stet: the two roundings, that a nod has
+  the time of its tick, that the show stands still while the clock waits, and that taking hold ends
+  the wait. Those three buttons empty the past, and treat the speed and a pause as said. The compiler
+  checks that no other control starts a new tape.
+- Only tested: the words, and that the clock and the list each use the right rounding.
+
 **Speed and pauses never change what happens.** The same actions at the same clock times give the
 same motion, predictions and nods. Slow is a quarter of Normal, and Fast is four times it. Her
 controls work during a pause, but nothing swings or counts.
 
+- Proved, in tape.stet and theater.stet: a live tick depends on nothing but the moment before it,
+  which holds no speed or pause, and setting either leaves every moment alone.
+- Only tested: the three rates, and that a pause stops the ticks.
+
 **Her own hand needs real time.** Taking or leading the gold watch, by pointer or key, plays at
-Normal. Pausing, going back or leaving Normal ends a drag of the gold watch, and lets go.
+Normal. Pausing, going back or leaving Normal ends a drag of the gold watch, and lets go. In a
+replay her hand always takes over, even if an arrow leads the watch to where the replay has it.
+
+- Proved, in theater.stet and gestures.stet: leading the watch plays at Normal, in the present.
+  Ending a drag opens her hand, and changes nothing if there's no such drag.
+- Only tested: that those three controls end the drag, and so that she never drags in the past.
 
 **Going back shows exactly what was there, and looking or replaying loses nothing.** "Time" covers
 the last two minutes in tenths, with a mark for each nod, and its right end is the present. Moving it
 pauses. A moment includes the changes made at it. "Play" replays what happened, and then carries on
 live. Memory doesn't grow with the time that the page has run.
 
+- Proved, in tape.stet and theater.stet: whatever she looks back at or replays is identical to what
+  was there as the clock left that moment. Asking for a tenth on the slider gives that tenth, and its
+  right end gives the present. Looking and replaying leave the past, the present and the slider's
+  reach as they were. A live tick loses only what's over two minutes old. At most one scene is kept
+  for each tick of the last 121 seconds.
+- Only tested: the slider and its marks, that the page draws the moment that's shown, and its memory
+  in a browser. Measured by hand, that levels off at 4.5 MB, or at 29 MB if she drags without a break.
+
 **A change at an earlier moment leaves all before it alone.** Changing a chain, the tightness, her
 aim or her hold makes that moment the present, and drops what came after. Choosing the same person,
 setting the same value, pausing and choosing a speed drop nothing.
 
+- Proved, in tape.stet and theater.stet: each of those four changes leaves every earlier moment as it
+  was, and within reach. While she's looking back, it does nothing at all if the value is the same,
+  and otherwise makes that moment the present. The rule about one chain holds there too. The compiler
+  checks that nothing else replaces a moment.
+
 **The stage, the prediction and the bar all show at 1280 by 800.** On a phone the stage, the
-prediction, the clock and "Pause" stay in view while the panel is used.
+prediction, the clock and "Pause" stay in view while the panel is used. This is only tested.
 
 **The predicted pin and its letter always show whole.** It goes to the top of its stack, and in front.
 Other pins in a tall stack may overlap. This is only tested.
@@ -130,10 +158,11 @@ Other pins in a tall stack may overlap. This is only tested.
 **Every watch stays in view in all three experiments,** on a phone too. The stage has room at each end
 for the widest swing that's been found. This is only tested.
 
-The proofs about handlers rely on Stet's model of a page, which is experimental. The motion itself
-is only tested. So is the rest of the page: that its controls call these rules with the right
-values, and that its words and drawings show their answers. No rule is left to a check at run time,
-though some indexes and sums are, and that the page never panics is only tested.
+The proofs about handlers rely on Stet's model of a page, which is experimental, and those about the
+tape suppose that a tick doesn't panic. The motion itself is only tested. So is the rest of the
+page: that its controls call these rules with the right values, and that its words and drawings show
+their answers. No rule is left to a check at run time, though some indexes and sums are, and that
+the page never panics is only tested.
 
 ## Limits
 
@@ -143,7 +172,11 @@ though some indexes and sums are, and that the page never panics is only tested.
 - The prediction says who matches best, and not that the sway is strong enough. On a very tight cord
   that person may stay awake.
 - A reload, an experiment and "Start over" each give a fresh stage. Her chains and the cord's tension
-  aren't stored.
+  aren't stored, and nor are the speed and the past.
+- What has slipped off the slider's left end is gone. So after a change at an earlier moment, the
+  slider covers less than two minutes until the show has caught up.
+- On a phone the slider and its warning scroll away under the stage. In a window under 640 high,
+  nothing stays in view.
 
 ## The model
 
@@ -161,11 +194,12 @@ It's all in site/src.
 
 | Part | Files |
 |-|-|
-| Rules and motion | chain, watch, cord, hand, spectrum, prediction, mind, cast, show |
-| Other plain functions | flow, report, experiments, layout, plot, looks |
+| Rules and motion | chain, watch, cord, hand, spectrum, prediction, mind, cast, show, scene, tape |
+| Other plain functions | flow, timing, report, experiments, layout, plot, looks |
 | State | theater, gestures |
-| Views | app, stage, rigging, people, nameplates, guide, strip, history, controls, explanation |
+| Views | app, stage, rigging, people, nameplates, guide, transport, timeline, strip, history, controls, explanation |
 
 The page uses Stet's look and icons. It leaves widgets/shortcuts, since its keys belong to the stage
 and the sliders need the same arrows, and widgets/toasts, since news of who nodded off should stay
-above the stage until it's out of date.
+above the stage until it's out of date. It leaves extra/undo, which steps through a document's edits
+and has no clock to replay by, and widgets/range_slider, which has two thumbs where Time needs one.
