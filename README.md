@@ -146,8 +146,8 @@ setting the same value, pausing and choosing a speed drop nothing.
 
 - Proved, in tape.stet and theater.stet: each of those four changes leaves every earlier moment as it
   was, and within reach. While she's looking back, it does nothing at all if the value is the same,
-  and otherwise makes that moment the present. The rule about one chain holds there too. The compiler
-  checks that nothing else replaces a moment.
+  unless she's leading the watch, and otherwise makes that moment the present. The rule about one
+  chain holds there too. The compiler checks that nothing else replaces a moment.
 
 **The stage, the prediction and the bar all show at 1280 by 800.** On a phone the stage, the
 prediction, the clock and "Pause" stay in view while the panel is used. This is only tested.
