@@ -9,8 +9,9 @@ its rhythms, and predicts who will nod off.
   With the stage focused, ← and → sway it too, and 1 to 9 take it from far left to far right.
 - **Let go** by releasing the pointer or pressing Space, and watch the motion pass back and forth.
 - **Aim** by pressing a volunteer, and drag them up or down to change their chain.
-- The panel changes any chain, tightens the cord, keeps a steady sway for you and wakes everyone.
-  It says that a chain's rhythm is in swings a minute, to a screen reader too.
+- The panel changes any chain, tightens the cord, keeps a steady sway for you, and wakes everyone
+  or just the one you're aiming for. It says that a chain's rhythm is in swings a minute, to a screen
+  reader too.
 - The buttons at the top set up three experiments, each on a fresh stage.
 - **Stop and go back** with the bar under the stage, which has "Pause", the clock, three speeds and
   a slider named "Time". P on the stage pauses and plays too.
@@ -47,7 +48,7 @@ slower counts. The best match is predicted even if they're asleep. Their name is
 
 **A volunteer nods off only after ten wide swings in a row.** A swing is one trip out from the
 middle and back, and is wide if it reaches 9 cm. A narrow one starts the count again. A sleeper
-stays asleep until everyone is woken, the stage is set afresh or she goes back to before their nod.
+stays asleep until they're woken, the stage is set afresh or she goes back to before their nod.
 
 - Proved, in mind.stet and show.stet: at each tick a volunteer follows their own watch alone, their
   count changes only when a swing ends, every return to the middle ends one, and each is measured
@@ -100,6 +101,14 @@ a sleeper, and otherwise "Now for Basil.", with that person's name. This is only
   is blank. The chains and the cord's tension are as they were.
 - Proved, in theater.stet: the page's waking zeroes every count, and keeps those settings.
 
+**Waking one person changes nobody else's watch, count or sleep at that moment.** "Wake Edith" is
+named for whoever she's aiming for, and is disabled while they're awake. It zeroes their count, stops
+their watch and takes them off the list, where the others keep their order and times. A running
+experiment ends, and its sway carries on. Her hand, her aim, the chains, the clock, the speed and any
+pause are as they were. Someone who's been woken can nod off again, which is a new nod.
+
+**The tally, "So far" and the sleeping faces always agree.**
+
 **The clock shows the show's seconds,** rounded down to a tenth, and a sleeper's time is rounded up.
 It waits at 0.0 until she takes hold of the gold watch or an experiment starts, and meanwhile only
 the ring moves. "Wake everyone", an experiment and "Start over" put it back to 0.0, and forget the
@@ -130,7 +139,8 @@ replay her hand always takes over, even if an arrow leads the watch to where the
 **Going back shows exactly what was there, and looking or replaying loses nothing.** "Time" covers
 the last two minutes in tenths, with a mark for each nod, and its right end is the present. Moving it
 pauses. A moment includes the changes made at it. "Play" replays what happened, and then carries on
-live. Memory doesn't grow with the time that the page has run.
+live. Memory doesn't grow with the time that the page has run. A nod keeps its mark when that one
+sleeper is woken, since she can still go back to it, so a person may have several.
 
 - Proved, in tape.stet and theater.stet: whatever she looks back at or replays is identical to what
   was there as the clock left that moment. Asking for a tenth on the slider gives that tenth, and its
@@ -141,15 +151,16 @@ live. Memory doesn't grow with the time that the page has run.
   in a browser. Measured by hand, that levels off at 4.5 MB, or at 29 MB if she drags without a break.
 
 **A change at an earlier moment leaves all before it alone.** Changing a chain, the tightness, her
-aim or her hold makes that moment the present, and drops what came after. Choosing the same person,
-setting the same value, pausing and choosing a speed drop nothing.
+aim or her hold, or waking one person, makes that moment the present, and drops what came after.
+Choosing the same person, setting the same value, pausing and choosing a speed drop nothing.
 
 - Proved, in tape.stet and theater.stet: each of those four changes leaves every earlier moment as it
   was, and within reach. While she's looking back, it does nothing at all if the value is the same,
   unless she's leading the watch, and otherwise makes that moment the present. The rule about one
   chain holds there too. The compiler checks that nothing else replaces a moment.
 
-**The stage, the prediction and the bar all show at 1280 by 800.** On a phone the stage, the
+**The stage, the prediction and the bar all show at 1280 by 800,** and so does the whole panel as
+the page opens. No control moves when "Wake Edith" becomes usable. On a phone the stage, the
 prediction, the clock and "Pause" stay in view while the panel is used. This is only tested.
 
 **The predicted pin and its letter always show whole.** It goes to the top of its stack, and in front.
