@@ -91,6 +91,13 @@ pub fn Scene.set_tension(edit self, tension: Tension) {
   @experiment = none
 }
 
+pub fn Scene.wake_chosen(edit self) {
+  claim identical(self, Scene { ..old self, show: @show, experiment: none })
+
+  @show.wake_one(@chosen)
+  @experiment = none
+}
+
 pub fn Scene.wake(edit self) {
   claim @time == 0 and @is_waiting
 

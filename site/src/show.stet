@@ -22,14 +22,14 @@ pub type Show {
     @nods.count(nod => nod.who == who) == if @minds[Int(who)].is_asleep() { 1 } else { 0 }
   }
   claim @nods.size == @minds.count(it => it.is_asleep())
-  // A sleeper sleeps until everyone is woken.
-  claim every method except [wake] {
+  // A sleeper sleeps until they're woken.
+  claim every method except [wake, wake_one] {
     every who: Volunteer {
       if (old self).mind_of(who).is_asleep() { @mind_of(who).is_asleep() }
     }
   }
   // Only time and waking change a count.
-  claim every pub method except [step, wake] { identical(@minds, old @minds) }
+  claim every pub method except [step, wake, wake_one] { identical(@minds, old @minds) }
   // A chain or the tension changes only when it's set, and so not on waking.
   claim every method except [set_length] {
     every knot in 0..knots {
@@ -161,4 +161,38 @@ pub fn Show.wake(edit self) {
   @hand = Hand()
   @minds = [Mind(); seats]
   @nods = []
+}
+
+// Waking one person leaves everyone else as they were, and the other sleepers in their order.
+pub spec fn Show.differs_only_in_person(self, earlier: Show, who: Volunteer) -> Bool {
+  are_watches_kept = every knot in 0..knots {
+    knot == who.knot or identical(@cord.watches[knot], earlier.cord.watches[knot])
+  }
+
+  are_minds_kept = every other: Volunteer {
+    other == who or identical(@mind_of(other), earlier.mind_of(other))
+  }
+
+  are_watches_kept
+    and are_minds_kept
+    and @nods.filter(nod => nod.who != who) == earlier.nods.filter(nod => nod.who != who)
+    and @has_settings_of(earlier)
+    and identical(@hand, earlier.hand)
+}
+
+// A swing that was under way is forgotten too, so it can't count toward the next sleep.
+pub spec fn Show.is_at_rest(self, who: Volunteer) -> Bool {
+  @mind_of(who).streak == 0
+    and @mind_of(who).farthest == 0.0
+    and @watch_of(who).offset == 0.0
+    and @watch_of(who).speed == 0.0
+}
+
+// Wakes one person and stills their watch, while the show goes on.
+pub fn Show.wake_one(edit self, who: Volunteer) {
+  claim @is_at_rest(who) and @differs_only_in_person(old self, who)
+
+  @cord.watches[who.knot] = Watch { length: @watch_of(who).length }
+  @minds[Int(who)] = Mind()
+  @nods.retain(nod => nod.who != who)
 }

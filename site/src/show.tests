@@ -1,3 +1,4 @@
+import ./experiments
 import ./prediction { predict }
 import ./spectrum { analyze }
 import ./watch { ticks_a_second }
@@ -93,4 +94,42 @@ test "those who are woken stay awake" {
   show.wake()
   run(edit show, 20)
   expect sleepers(show).is_empty()
+}
+
+fn crowd_asleep() -> Show {
+  var show = experiments.set_up(:all_alike)
+  for time in 1..=25 * ticks_a_second { show.step(time: time) }
+  expect sleepers(show).size == seats
+  show
+}
+
+test "waking any one of a sleeping row leaves the other eleven as they were" {
+  before = crowd_asleep()
+  for who in Volunteer.all {
+    var show = copy before
+    show.wake_one(who)
+    expect show.mind_of(who) == Mind() and show.watch_of(who) == Watch { length: 36 }
+    expect show.own_watch() == before.own_watch() and show.hand.grip == :steady(93)
+    for other in Volunteer.all.filter(other => other != who) {
+      expect show.mind_of(other) == before.mind_of(other)
+      expect show.watch_of(other) == before.watch_of(other)
+    }
+
+    place = before.nods.find_where(nod => nod.who == who) else panic("everyone has nodded")
+    expect show.nods == before.nods[..place] + before.nods[place + 1..]
+  }
+}
+
+test "one who's woken needs ten new wide swings, and then goes last with a new aim and time" {
+  var show = crowd_asleep()
+  first = show.nods[0].who
+  show.wake_one(first)
+  var counts: List<Int> = [0]
+  for _ in 0..30 * ticks_a_second {
+    show.step(aim: :kiko, time: 9999)
+    if counts.last() != show.mind_of(first).streak { counts.push(show.mind_of(first).streak) }
+  }
+
+  expect counts == [0, 1, 2, 3, 4, 5, 6, 7, 8, 9, 10]
+  expect show.nods.size == seats and show.nods.last() == Nod { who: first, aim: :kiko, time: 9999 }
 }

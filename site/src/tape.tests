@@ -13,6 +13,7 @@ type Change =
   | lead(Place)
   | sway(Tempo)
   | let_go
+  | wake
 
 fn changed(take scene: Scene, change: Change) -> Scene {
   match change {
@@ -22,6 +23,7 @@ fn changed(take scene: Scene, change: Change) -> Scene {
     :lead(place) => scene.set_grip(:led(F64(place)))
     :sway(tempo) => scene.set_grip(:steady(tempo))
     :let_go => scene.set_grip(:open)
+    :wake => scene.wake_chosen()
   }
 
   scene
