@@ -17,7 +17,8 @@ const light_weight = 0.6
 // This much of a tug is left after each stretch of cord.
 const carry = 0.96
 
-pub data Cord { watches: [Watch; knots], tension: Tension }
+// `kept_tugs` has the tugs from before a watch was stopped, until the next tick. It's only for drawing.
+pub data Cord { watches: [Watch; knots], tension: Tension, kept_tugs: Frozen<[F64; knots]>? = none }
 
 // The share of one watch's pull that the cord passes on. A slack cord gives more.
 pub fn give(tension: Tension) -> F64 { 0.11 * F64(0.78).powi(tension) }
@@ -41,6 +42,17 @@ pub fn Cord.tugs(self) -> [F64; knots] {
   tugs
 }
 
+// The tugs that the cord is drawn as swaying to.
+pub fn Cord.drawn_tugs(self) -> [F64; knots] {
+  if @kept_tugs is some(kept) { kept.value } else { @tugs() }
+}
+
+// Stops one watch. The cord stays where it's drawn, or the other watches would be seen to jump.
+pub fn Cord.stop(edit self, knot: Knot) {
+  @kept_tugs = Frozen.of(@drawn_tugs())
+  @watches[knot] = Watch { length: @watches[knot].length }
+}
+
 // Moves on by a tick. `held_at` is where the hand has the middle watch, unless it has let go.
 pub fn Cord.step(edit self, held_at: F64?) {
   claim @tension == old @tension
@@ -48,6 +60,7 @@ pub fn Cord.step(edit self, held_at: F64?) {
   claim if held_at is some(offset) { identical(@watches[middle].offset, offset) }
 
   tugs = @tugs()
+  @kept_tugs = none
   for knot in 0..knots {
     @watches[knot] = if knot == middle and held_at is some(offset) {
       @watches[knot].carried(offset)

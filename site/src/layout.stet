@@ -51,7 +51,7 @@ pub fn Layout.knot_at(self, knot: Knot, tension: Tension) -> Point {
 pub data Hanging { rest: Point, pivot: Point, drop: F64, angle: F64 }
 
 pub fn Layout.hang(self, cord: Cord) -> List<Hanging> {
-  tugs = cord.tugs()
+  tugs = cord.drawn_tugs()
   List.filled_by(
     knots,
     knot => hang_one(cord.watches[knot], @knot_at(knot, cord.tension), tugs[knot]),

@@ -41,6 +41,27 @@ test "a press on any watch that shows is for that watch" (
   }
 }
 
+test "stopping watches moves no other in the picture, and the cord catches up at the next tick" (
+  plan: Layout,
+  tension: Tension,
+  offsets: [Offset; knots],
+  stopped: [Knot; 2],
+) {
+  var cord = Cord { watches: [Watch { length: 60 }; knots], tension }
+  for knot, offset in offsets { cord.watches[knot].offset = F64(offset) }
+  before = plan.hang(cord)
+  for knot in stopped { cord.stop(knot) }
+  for knot, hanging in plan.hang(cord) {
+    expect hanging
+      == if stopped.has(knot) { Hanging { ..before[knot], angle: 0.0 } } else { before[knot] }
+  }
+
+  var plain = Cord { watches: cord.watches, tension }
+  plain.step(none)
+  cord.step(none)
+  expect plan.hang(cord) == plan.hang(plain)
+}
+
 // A tie goes to the lower knot, which the page calls the left.
 test "the knots are drawn in order, from the left" {
   for plan in Layout.all {

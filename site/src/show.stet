@@ -158,6 +158,7 @@ pub fn Show.wake(edit self) {
     @cord.watches[knot] = Watch { length: @cord.watches[knot].length }
   }
 
+  @cord.kept_tugs = none
   @hand = Hand()
   @minds = [Mind(); seats]
   @nods = []
@@ -192,7 +193,7 @@ pub spec fn Show.is_at_rest(self, who: Volunteer) -> Bool {
 pub fn Show.wake_one(edit self, who: Volunteer) {
   claim @is_at_rest(who) and @differs_only_in_person(old self, who)
 
-  @cord.watches[who.knot] = Watch { length: @watch_of(who).length }
+  @cord.stop(who.knot)
   @minds[Int(who)] = Mind()
   @nods.retain(nod => nod.who != who)
 }

@@ -133,3 +133,10 @@ test "one who's woken needs ten new wide swings, and then goes last with a new a
   expect counts == [0, 1, 2, 3, 4, 5, 6, 7, 8, 9, 10]
   expect show.nods.size == seats and show.nods.last() == Nod { who: first, aim: :kiko, time: 9999 }
 }
+
+test "waking everyone just after one person leaves the cord at rest" {
+  var show = crowd_asleep()
+  show.wake_one(:dev)
+  show.wake()
+  expect show.cord.drawn_tugs().all(tug => tug == 0.0)
+}
