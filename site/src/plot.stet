@@ -50,8 +50,10 @@ pub fn rows(places: [F64], gap: F64) -> List<Int> {
 // Moves labels apart along a line from 0 to `width`, until each is `gap` from the next. The places
 // are in order. A crowd is pushed each way by half, so that it stays around its own place.
 pub fn spread(places: [F64], gap: F64, width: F64) -> List<F64> {
-  rightward = pushed_right(places, gap, width)
-  leftward = mirrored(pushed_right(mirrored(places, width), gap, width), width)
+  // If there are too many for that gap, they share the width evenly.
+  room = min(gap, width / F64(max(places.size - 1, 1)))
+  rightward = pushed_right(places, room, width)
+  leftward = mirrored(pushed_right(mirrored(places, width), room, width), width)
   List.filled_by(places.size, i => (rightward[i] + leftward[i]) / 2.0)
 }
 
@@ -81,3 +83,5 @@ test "a faster rhythm is always farther right" {
     expect along_strip(F64(rhythm)) < along_strip(F64(rhythm + 1))
   }
 }
+
+expect spread([5.0, 5.0, 5.0, 90.0, 90.0], 40.0, 100.0) == [0.0, 25.0, 50.0, 75.0, 100.0]

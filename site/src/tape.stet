@@ -1,6 +1,7 @@
 // The show's last two minutes, to look back over, to replay and to carry on from.
+import ./report { Nod }
 import ./scene { Scene }
-import ./timing { tenth_before, ticks_a_tenth }
+import ./timing { tenth_after, tenth_before, ticks_a_tenth }
 import ./watch { ticks_a_second }
 
 // How many tenths of a second she can go back.
@@ -21,6 +22,9 @@ pub type Tape {
 
   // The earliest moment that she can go back to.
   pub readonly first_tenth: Int = 0,
+
+  // Each nod from there to the present, in order, even if that sleeper has since been woken.
+  pub readonly nods: List<Nod> = [],
 
   // What was there at each tick before the present. It's only for proofs, and isn't stored.
   pub readonly past: ProofOnly<List<Scene>> = proof_only([]),
@@ -121,8 +125,11 @@ fn Tape.record(edit self) {
   if @is_changed or @shown.time % ticks_a_second == 0 { @stills[@shown.time] = @shown }
   @is_changed = false
   @past = proof_only(@past + [@shown])
+  already_asleep = @shown.show.nods.size
   @shown = stepped(@shown)
   @first_tenth = max(@first_tenth, tenth_before(@shown.time) - span)
+  @nods.extend(@shown.show.nods[already_asleep..])
+  @nods.retain(nod => tenth_after(nod.time) >= @first_tenth)
   if @shown.time % ticks_a_second == 0 {
     oldest = second_before(@first_tenth * ticks_a_tenth)
     @stills.retain((time, _) => time >= oldest)
@@ -165,6 +172,7 @@ pub fn Tape.amend(edit self, take changed: Scene) {
   claim identical(@shown, changed) and not @is_looking_back() and @keeps_the_past_of(old self)
 
   if @is_looking_back() { @stills.retain((time, _) => time < changed.time) }
+  @nods.retain(nod => nod.time <= changed.time)
   @past = proof_only(@past[..changed.time])
   @set_aside = none
   @is_changed = true

@@ -52,6 +52,24 @@ fn Diary.act_out(self, take scene: Scene) -> Scene {
   scene
 }
 
+// Each time that someone's eyes close, up to the present.
+fn Diary.nods(self, take scene: Scene) -> List<(Volunteer, Int)> {
+  var nods = List<(Volunteer, Int)>()
+  for now in 0..@present {
+    for (time, change) in @changes {
+      if time == now { scene = changed(scene, change) }
+    }
+
+    were_asleep = Volunteer.all.map(who => scene.show.mind_of(who).is_asleep())
+    scene.step()
+    for seat, who in Volunteer.all {
+      if scene.show.mind_of(who).is_asleep() and not were_asleep[seat] { nods.push((who, now + 1)) }
+    }
+  }
+
+  nods
+}
+
 type Ticks = Int where 0 <= it <= 300
 type Tenths = Int where -2 <= it <= 30
 type Step = run(Ticks) | back(Tenths) | change(Change)
@@ -90,6 +108,8 @@ fn follow_diary(experiment: Experiment, steps: [Step], long_run: Int = 0) {
     expect tape.is_looking_back() == (diary.shown < diary.present)
     expect tape.first_tenth == max(diary.latest / 24 - 1200, 0)
     expect tape.last_tenth() == diary.present / 24
+    expect tape.nods.map(nod => (nod.who, nod.time))
+      == diary.nods(opening(experiment)).filter(((_, time)) => time > (tape.first_tenth - 1) * 24)
   }
 }
 
@@ -111,6 +131,18 @@ test "so does one that has forgotten its start, right up to its oldest moment" {
   ]
 
   follow_diary(:two_rhythms, steps, long_run: 30 * 240)
+}
+
+// Each run is 25 seconds or so, and each look goes back about 100.
+test "wakings are replayed, and each nod is kept until it's dropped or too old" {
+  set_time_limit(2m)
+  steps: List<Step> = [
+    :run(7), :change(:wake), :change(:aim(:ada)), :change(:wake), :run(0), :change(:wake), :run(0),
+    :back(0), :run(100), :change(:aim(:leon)), :change(:wake), :run(0), :change(:wake), :run(0),
+    :run(0), :run(0), :run(0), :back(30), :change(:wake), :run(0),
+  ]
+
+  follow_diary(:all_alike, steps, long_run: 25 * 240)
 }
 
 test "catching the watch and letting go at one moment is replayed, though her hold ends as it was" {

@@ -9,8 +9,9 @@ import ./timing { seconds, tenth_after }
 // This share of the slider, in percent, is room for a mark on the narrowest screen.
 const mark_gap = 6.0
 
-// These are the present's, so a nod keeps its mark while she looks at a time before it.
-live nods = theater.tape.present().show.nods
+// These are the tape's, so a nod keeps its mark while she looks at a time before it, and after its
+// sleeper is woken.
+live nods = theater.tape.nods
 
 pub view Timeline() {
   live first = theater.tape.first_tenth
@@ -44,14 +45,13 @@ pub view Timeline() {
 
 // Marks that would cover each other stand side by side, and each one's stem points to its time.
 view Marks(first: Int, last: Int) {
-  live marked = @nods.filter(nod => tenth_after(nod.time) >= first)
-  live places = @marked.map(nod => percent_along(tenth_after(nod.time), first, last))
+  live places = @nods.map(nod => percent_along(tenth_after(nod.time), first, last))
   live heads = plot.spread(@places, mark_gap, 100.0)
 
-  <svg id="nods" role="img" aria-label="Nods on the slider: {report.names_and_times(@marked)}">
-    for i, nod in @marked key nod.who {
+  <svg id="nods" role="img" aria-label="Nods on the slider: {report.names_and_times(@nods)}">
+    for i, nod in @nods key i {
       head = "{@heads[i].to_fixed(2)}%"
-      <g id="nod-{nod.who.name}" class="nod" style.color={looks.of(nod.who).color}>
+      <g class="nod nod-{nod.who.name}" style.color={looks.of(nod.who).color}>
         <line x1={head} y1="14" x2="{@places[i].to_fixed(2)}%" y2="24"/>
         <circle cx={head} cy="8" r="7.5"/>
         <text x={head} y="11.8">{nod.who.title.first_bytes(1)}</text>

@@ -279,9 +279,9 @@ test "the slider reaches the present from a replay that's paused in the same ten
 test "a mark has its sleeper's color, and points to their time until that leaves the slider" {
   set_time_limit(3m)
   tab = open_swayed_page(138.0)
-  expect tab.attribute(css("#nod-edith"), "style") == tab.attribute(css("#pin-edith"), "style")
+  expect tab.attribute(css(".nod-edith"), "style") == tab.attribute(css("#pin-edith"), "style")
   along = (19.8 - ends(tab)[0]) / 120.0 * 100.0
-  expect tab.attribute(css("#nod-edith line"), "x2") == "{along.to_fixed(2)}%"
+  expect tab.attribute(css(".nod-edith line"), "x2") == "{along.to_fixed(2)}%"
   tab.click("Normal")
   tab.click("Play")
   always(() => marks(tab).is_empty() == (ends(tab)[0] > 19.8), () => run_until(tab, 141.0))
