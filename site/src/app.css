@@ -44,7 +44,7 @@ header p { margin: 0; color: var(--dim); font: italic 1.1rem var(--font-heading)
 aside {
   display: grid;
   grid-template-columns: repeat(auto-fit, minmax(15rem, 1fr));
-  gap: 1rem 2rem;
+  gap: 0.7rem 2rem;
 
   /* The list of sleepers grows, and mustn't move the sliders above it. */
   align-content: start;

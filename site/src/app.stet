@@ -19,6 +19,7 @@ import ./transport { Transport }
 claim never uses Show.set_length except [controls.ChainSlider, gestures.move, Experiments]
 claim never uses Show.set_tension except [controls.TheCord, Experiments]
 claim never uses Show.wake except [controls.Sleepers, Experiments]
+claim never uses Show.wake_one except [controls.WakeButton]
 claim never uses Show.new except [theater.opening_show, Experiments]
 
 // Only a fresh start forgets the past, and only a change of hers replaces any of it.
@@ -29,6 +30,7 @@ claim never uses Tape.amend except [
   theater.set_grip,
   theater.set_length,
   theater.set_tension,
+  theater.wake_chosen,
 ]
 
 // Stopping the show, changing its speed or going back has to see to any drag of the gold watch

@@ -162,6 +162,26 @@ test "neither the sleepers' times nor looking back moves a slider" {
   expect tab.bounding_boxes(css("input")) == at_first
 }
 
+test "at 1280 by 800, the whole panel shows as the page opens" {
+  tab = open_page()
+  tab.resize(1280, 800)
+  expect_in_view(tab, [css("aside")])
+}
+
+test "no control moves as the button that wakes one sleeper becomes usable, or is used" {
+  set_time_limit(3m)
+  controls = css("button, input, select")
+  tab = open_page()
+  tab.resize(each(320, 390, 700, 900, 1280), 3000)
+  tab.click("Fast")
+  tab.click("Sway at Edith’s rhythm")
+  at_first = tab.bounding_boxes(controls)
+  run_until(tab, 21.0)
+  expect not tab.is_disabled("Wake Edith") and tab.bounding_boxes(controls) == at_first
+  tab.click("Wake Edith")
+  expect tab.bounding_boxes(controls) == at_first
+}
+
 test "no run of clicks and keys makes the page panic" {
   set_time_limit(2m)
   open_page().run_random_steps(25)

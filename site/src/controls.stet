@@ -57,7 +57,18 @@ view Subject() {
     >
       <Icon name={icons.play}/>"Sway at {@who.title}’s rhythm"
     </button>
+    <WakeButton/>
   </section>
+}
+
+view WakeButton() {
+  <button
+    class="small"
+    disabled={not theater.running.mind_of(theater.chosen).is_asleep()}
+    on.click={theater.wake_chosen()}
+  >
+    <Icon name={icons.bell}/>"Wake {theater.chosen.title}"
+  </button>
 }
 
 view HerWatch() {

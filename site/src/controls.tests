@@ -1,7 +1,8 @@
 import test_tabs { BrowserTab, becomes_true, css, wait }
 import ./cast { Volunteer }
 import ./helpers {
-  all_but_chain, drop, lean, numbers, open_busy_page, open_page, readings, sleepers,
+  all_but_chain, clock, drop, lean, numbers, open_busy_page, open_page, pace, readings, run_until,
+  sleepers, so_far,
 }
 
 with test_tabs
@@ -155,4 +156,125 @@ test "she can let go only while she's holding on" {
   tab.type("Steady sway", "90")
   tab.click("Let go")
   expect tab.is_disabled("Let go") and readings(tab)[1] == "off"
+}
+
+fn caption(tab: BrowserTab) -> Text { tab.texts(css("#caption"))[0] }
+
+fn pause_at(tab: BrowserTab, seconds: F64) {
+  run_until(tab, seconds)
+  tab.click("Pause")
+  expect clock(tab) == seconds
+}
+
+fn play_until(tab: BrowserTab, seconds: F64) {
+  tab.click("Play")
+  run_until(tab, seconds)
+}
+
+test "the button is named for her aim, and works only while they're asleep" {
+  set_time_limit(2m)
+  tab = open_page()
+  expect tab.is_disabled("Wake Edith")
+  tab.click("Sway at Edith’s rhythm")
+  run_until(tab, 17.0)
+  expect tab.texts(css("#sitter-edith .streak")) == ["6"] and tab.is_disabled("Wake Edith")
+  run_until(tab, 25.0)
+  expect not tab.is_disabled("Wake Edith")
+  tab.type("Aim for", "Basil")
+  expect tab.is_disabled("Wake Basil") and not tab.is_visible("Wake Edith")
+}
+
+test "waking the only sleeper brings back the invitation, and she can nod off again" {
+  set_time_limit(2m)
+  tab = open_page()
+  tab.click("Sway at Edith’s rhythm")
+  pause_at(tab, 25.0)
+  expect tab.has_text(css("#prediction"), "(already asleep)")
+  tab.click("Wake Edith")
+  expect tab.texts(css("#tally, #sleepers")) == ["0 of 12 asleep", "So far: nobody."]
+  expect sleepers(tab).is_empty() and tab.count(css("#plate-edith .lit")) == 0
+  expect lean(tab, "edith") == 0.0 and drop(tab, "edith") == 55.0
+  expect caption(tab).starts_with("Can you put Edith to sleep?") and tab.is_disabled("Wake Edith")
+  expect tab.texts(css("#prediction"))
+    == ["Predicted sleeper: Edith. The strongest rhythm is 81, and the nearest chain prefers 81."]
+  expect pace(tab) == "Paused at Normal" and clock(tab) == 25.0
+  expect readings(tab)[1] == "81 swings a minute"
+  play_until(tab, 50.0)
+  expect so_far(tab) == "So far: Edith (44.2 s)."
+}
+
+fn open_with_a_stray() -> BrowserTab {
+  tab = open_page()
+  tab.type("Tightness", "2")
+  tab.click("Sway at Edith’s rhythm")
+  pause_at(tab, 20.0)
+  expect so_far(tab) == "So far: Edith (12.4 s) and Ada (13.6 s)."
+  tab
+}
+
+test "waking the stray leaves the one she meant, and the next nod is judged by her new aim" {
+  set_time_limit(2m)
+  tab = open_with_a_stray()
+  tab.type("Aim for", "Ada")
+  tab.click("Wake Ada")
+  expect so_far(tab) == "So far: Edith (12.4 s)."
+  expect caption(tab) == "Bravo! Edith nodded off, just as she meant. Now for Ada."
+  play_until(tab, 35.0)
+  expect so_far(tab) == "So far: Edith (12.4 s) and Ada (30.7 s)."
+  expect caption(tab) == "Bravo! Ada nodded off, just as she meant. Pick someone else."
+}
+
+test "the first sleeper goes to the end of the list on nodding off again" {
+  set_time_limit(2m)
+  tab = open_with_a_stray()
+  tab.click("Wake Edith")
+  expect so_far(tab) == "So far: Ada (13.6 s)."
+  expect caption(tab) == "Oops! Ada nodded off, and she was aiming for Edith."
+  play_until(tab, 35.0)
+  expect so_far(tab) == "So far: Ada (13.6 s) and Edith (29.4 s)."
+  expect caption(tab) == "Edith nodded off, as she meant. But so did Ada."
+}
+
+// Where each watch but Hugo's is drawn, and how it's turned.
+fn places_but_hugo(tab: BrowserTab) -> List<List<F64>> {
+  names: List<Text> = Volunteer.all.map(who => "{who.name}") + ["own"]
+  names.filter(name => name != "hugo").map(name => numbers(tab, "#watch-{name}", "transform"))
+}
+
+test "waking one ends an experiment, and leaves its sway and the other watches alone" {
+  set_time_limit(2m)
+  tab = open_page()
+  tab.click("Two rhythms")
+  pause_at(tab, 26.0)
+  expect sleepers(tab) == [:hugo] and tab.texts(css("#sitter-greta .streak")) == ["4"]
+  expect tab.attribute("Two rhythms", "aria-pressed") == "true"
+  places = places_but_hugo(tab)
+  tab.click("Wake Hugo")
+  expect tab.texts(css("#sitter-greta .streak")) == ["4"] and places_but_hugo(tab) == places
+  expect tab.attribute("Two rhythms", "aria-pressed") == "false"
+  expect readings(tab)[1] == "70 and 125 swings a minute at once"
+  play_until(tab, 30.0)
+  expect so_far(tab) == "So far: Greta (28.7 s)."
+  expect caption(tab) == "Oops! Greta nodded off, and she was aiming for Hugo."
+}
+
+// The tally, the list and the faces tell of the same people.
+fn is_in_agreement(tab: BrowserTab) -> Bool {
+  (faces, listed) = (sleepers(tab), so_far(tab))
+  tab.texts(css("#tally")) == ["{faces.size} of 12 asleep"]
+    and Volunteer.all.filter(who => listed.contains(who.title)) == faces
+}
+
+test "waking one of a whole row doesn't stop a show that's playing at Fast" {
+  set_time_limit(2m)
+  tab = open_page()
+  tab.click("Fast")
+  tab.click("All alike")
+  run_until(tab, 25.0)
+  tab.click("Wake Dev")
+  expect pace(tab) == "Playing at Fast" and tab.texts(css("#tally")) == ["11 of 12 asleep"]
+  expect caption(tab) == "Bravo! Leon nodded off, just as she meant. Now for Dev."
+  always(() => is_in_agreement(tab), () => run_until(tab, 40.0))
+  expect so_far(tab).contains(" and Dev (")
+  expect caption(tab) == "The whole row is asleep, 12 of them on purpose."
 }

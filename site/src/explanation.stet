@@ -19,6 +19,10 @@ pub view Explanation() {
         "and a narrow one starts the count again. The strip knows only the last {recent_seconds} "
         "seconds, while a watch remembers for much longer, so the prediction can be wrong."
       </p>
+      <p>
+        "To wake just one sleeper, aim for them and press the Wake button that has their name. Their "
+        "watch stops, and the show goes on."
+      </p>
     </section>
     <section>
       <h2>"What else can I do?"</h2>
@@ -37,8 +41,8 @@ pub view Explanation() {
         <kbd>"P"</kbd>
         " on the stage. Slide Time to see any moment of "
         "the last two minutes, where each letter marks a nod. Play replays what happened, and then "
-        "carries on. To try it differently, change a chain, the cord, her aim or her hold while you’re "
-        "looking back. That replaces all that came after."
+        "carries on. To try it differently, wake one sleeper or change a chain, the cord, her aim or her "
+        "hold while you’re looking back. That replaces all that came after."
       </p>
     </section>
   </footer>

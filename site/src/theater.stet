@@ -160,6 +160,25 @@ pub fn set_tension(tension: Tension) {
   change((edit scene) => scene.set_tension(tension))
 }
 
+pub fn wake_chosen() {
+  spec was = old @tape.shown
+  spec is_asleep = was.show.mind_of(was.chosen).is_asleep()
+  claim if is_asleep {
+    @tape.shown.show.is_at_rest(was.chosen)
+      and @tape.shown.show.differs_only_in_person(was.show, was.chosen)
+      and @tape.shown.experiment is none
+      and @tape.shown.chosen == was.chosen
+  } else {
+    identical(@tape, old @tape)
+  }
+
+  claim follows_a_setting(@tape, old @tape, not is_asleep)
+  claim @speed == old @speed and @is_paused == old @is_paused
+
+  if not @tape.shown.show.mind_of(@tape.shown.chosen).is_asleep() { return }
+  change((edit scene) => scene.wake_chosen())
+}
+
 pub fn wake() {
   claim @tape.shown.show.has_settings_of(old @tape.shown.show)
   claim every who: Volunteer { @tape.shown.show.mind_of(who).streak == 0 }
