@@ -1,8 +1,8 @@
 import test_tabs { BrowserTab, becomes_true, css, wait }
 import ./cast { Volunteer }
 import ./helpers {
-  all_but_chain, clock, drop, lean, numbers, open_busy_page, open_page, pace, readings, run_until,
-  sleepers, so_far,
+  all_but_chain, clock, drop, grab, lean, numbers, open_busy_page, open_page, pace, point, readings,
+  run_until, sleepers, so_far,
 }
 
 with test_tabs
@@ -277,4 +277,17 @@ test "waking one of a whole row doesn't stop a show that's playing at Fast" {
   always(() => is_in_agreement(tab), () => run_until(tab, 40.0))
   expect so_far(tab).contains(" and Dev (")
   expect caption(tab) == "The whole row is asleep, 12 of them on purpose."
+}
+
+test "a drag of the gold watch carries on through a waking" {
+  set_time_limit(2m)
+  tab = open_page()
+  tab.click("Fast")
+  tab.click("Sway at Edith’s rhythm")
+  run_until(tab, 21.0)
+  grab(tab)
+  tab.press_in("Wake Edith", "enter")
+  point(tab, 631.0, 190.0)
+  wait(1s)
+  expect sleepers(tab).is_empty() and lean(tab, "own") == 14.0
 }

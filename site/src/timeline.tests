@@ -1,4 +1,5 @@
 import test_tabs { BrowserTab, becomes_true, css, wait }
+import ./cast { Volunteer }
 import ./helpers {
   clock, drop, grab, lean, open_page, pace, point, readings, run_until, sleepers, so_far, sway,
 }
@@ -300,6 +301,57 @@ test "twelve nods at nearly one time have twelve marks, none of which covers ano
     for i in 1..12 { expect heads[i - 1].x + heads[i - 1].width <= heads[i].x }
     expect heads[0].x >= 0.0 and not tab.overflows_horizontally(css("html"))
   }
+}
+
+test "a waking is replayed, and both of Edith's nods keep their marks" {
+  set_time_limit(3m)
+  tab = open_swayed_page(26.0)
+  tab.type("Time", "24.9")
+  before = moment(tab)
+  tab.type("Time", "25.0")
+  tab.click("Wake Edith")
+  woken = moment(tab)
+  expect ends(tab) == [0.0, 25.0] and not is_looking_back(tab) and pace(tab) == "Paused at Fast"
+  expect marks(tab) == ["E"] and sleepers(tab).is_empty()
+  tab.click("Play")
+  run_until(tab, 46.0)
+  expect tab.attribute(css("#nods"), "aria-label")
+    == "Nods on the slider: Edith (19.8 s) and Edith (44.2 s)"
+  tab.type("Time", "25.0")
+  expect moment(tab) == woken and tab.is_disabled("Wake Edith")
+  tab.type("Time", "24.9")
+  expect moment(tab) == before and not tab.is_disabled("Wake Edith")
+  tab.click("Play")
+  run_until(tab, 45.0)
+  expect so_far(tab) == "So far: Edith (44.2 s)." and is_looking_back(tab)
+  expect marks(tab) == ["E", "E"]
+
+  // Waking her earlier replaces the first waking, and the nod that came of it.
+  tab.type("Time", "19.8")
+  tab.click("Play")
+  tab.click("Wake Edith")
+  expect ends(tab) == [0.0, 19.8] and marks(tab) == ["E"] and pace(tab) == "Playing at Fast"
+}
+
+test "more marks than fit side by side all stay on the slider, in order" {
+  set_time_limit(3m)
+  tab = open_page()
+  tab.resize(320, 800)
+  tab.click("Fast")
+  tab.click("All alike")
+  run_until(tab, 25.0)
+  for who in Volunteer.all {
+    tab.type("Aim for", who.title)
+    tab.click("Wake {who.title}")
+  }
+
+  expect becomes_true(10s, () => marks(tab).size == 24)
+  heads = tab.bounding_boxes(css(".nod circle"))
+  for i in 1..24 {
+    expect heads[i - 1].x + heads[i - 1].width / 2.0 < heads[i].x
+  }
+
+  expect heads[0].x >= 0.0 and not tab.overflows_horizontally(css("html"))
 }
 
 test "each moment is just as it first was, both before a replay and after it" {
