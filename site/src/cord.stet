@@ -17,7 +17,8 @@ const light_weight = 0.6
 // This much of a tug is left after each stretch of cord.
 const carry = 0.96
 
-// `kept_tugs` has the tugs from before a watch was stopped, until the next tick. It's only for drawing.
+// `kept_tugs` has the tugs from before a watch was stopped, until the next tick. It's only for
+// drawing.
 pub data Cord { watches: [Watch; knots], tension: Tension, kept_tugs: Frozen<[F64; knots]>? = none }
 
 // The share of one watch's pull that the cord passes on. A slack cord gives more.
@@ -49,6 +50,8 @@ pub fn Cord.drawn_tugs(self) -> [F64; knots] {
 
 // Stops one watch. The cord stays where it's drawn, or the other watches would be seen to jump.
 pub fn Cord.stop(edit self, knot: Knot) {
+  claim identical(@drawn_tugs(), (old self).drawn_tugs())
+
   @kept_tugs = Frozen.of(@drawn_tugs())
   @watches[knot] = Watch { length: @watches[knot].length }
 }

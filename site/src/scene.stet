@@ -93,6 +93,7 @@ pub fn Scene.set_tension(edit self, tension: Tension) {
 
 pub fn Scene.wake_chosen(edit self) {
   claim identical(self, Scene { ..old self, show: @show, experiment: none })
+  claim @show.is_at_rest(@chosen) and @show.differs_only_in_person(old @show, @chosen)
 
   @show.wake_one(@chosen)
   @experiment = none

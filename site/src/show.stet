@@ -193,7 +193,18 @@ pub spec fn Show.is_at_rest(self, who: Volunteer) -> Bool {
 pub fn Show.wake_one(edit self, who: Volunteer) {
   claim @is_at_rest(who) and @differs_only_in_person(old self, who)
 
+  prove @nods.filter(nod => nod.who != who).size
+      == @nods.size - @nods.count(nod => nod.who == who) by {
+    one_leaves(@nods, who)
+  }
+
   @cord.stop(who.knot)
   @minds[Int(who)] = Mind()
   @nods.retain(nod => nod.who != who)
+}
+
+proof fn one_leaves(nods: [Nod], who: Volunteer) {
+  claim nods.filter(nod => nod.who != who).size == nods.size - nods.count(nod => nod.who == who)
+
+  if not nods.is_empty() { one_leaves(nods[..nods.size - 1], who) }
 }

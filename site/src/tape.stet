@@ -39,6 +39,8 @@ pub type Tape {
   // Nothing is kept from more than 121 seconds ago, and at most one scene for each tick since.
   claim @first_tenth >= 0 and 0 <= @past.size / ticks_a_tenth - @first_tenth <= 1200
   claim every time, _ in @stills { oldest_still(@first_tenth) <= time < @past.size }
+  // No nod is kept from before the slider's left end, or from a future that she has replaced.
+  claim every nod in @nods { (@first_tenth - 1) * ticks_a_tenth < nod.time <= @past.size }
   // Each moment on the tape can be had again, and so can the present once it has passed.
   claim can_replay(@stills, @past, oldest_still(@first_tenth))
   claim @is_changed
@@ -81,6 +83,7 @@ pub fn Tape.last_tenth(self) -> Int { tenth_before(@present().time) }
 pub spec fn Tape.has_lost_nothing_of(self, earlier: Tape) -> Bool {
   identical(@past, earlier.past)
     and identical(@present(), earlier.present())
+    and @nods == earlier.nods
     and @first_tenth == earlier.first_tenth
 }
 
@@ -88,8 +91,9 @@ pub spec fn Tape.has_lost_nothing_of(self, earlier: Tape) -> Bool {
 pub spec fn Tape.keeps_the_past_of(self, earlier: Tape) -> Bool {
   time = earlier.shown.time
   @shown.time == time
-    and identical(@past[..time], earlier.past[..time])
     and @first_tenth == earlier.first_tenth
+    and identical(@past[..time], earlier.past[..time])
+    and every nod in earlier.nods { nod.time > time or @nods.has(nod) }
 }
 
 fn second_before(time: Int) -> Int { time - time % ticks_a_second }
