@@ -107,7 +107,18 @@ their watch and takes them off the list, where the others keep their order and t
 experiment ends, and its sway carries on. Her hand, her aim, the chains, the clock, the speed and any
 pause are as they were. Someone who's been woken can nod off again, which is a new nod.
 
+- Proved, in show.stet, scene.stet and theater.stet: the one she's aiming for is left with no count
+  and a still watch, and any experiment ends. Every other watch and count, the other sleepers' order,
+  times and aims, and all that's listed above stay as they were. If that person is awake, nothing
+  changes. The compiler checks that no other control wakes one person.
+- Proved, in cord.stet: stopping a watch leaves the tugs that the cord is drawn from as they were.
+- Only tested: the button, its name and when it's disabled, that no other watch moves in the picture,
+  and the caption and the prediction afterward.
+
 **The tally, "So far" and the sleeping faces always agree.**
+
+- Proved, in show.stet: the list names just those whose count is full, once each, after any waking too.
+- Only tested: that the page draws all three from that list and those counts.
 
 **The clock shows the show's seconds,** rounded down to a tenth, and a sleeper's time is rounded up.
 It waits at 0.0 until she takes hold of the gold watch or an experiment starts, and meanwhile only
@@ -146,18 +157,21 @@ sleeper is woken, since she can still go back to it, so a person may have severa
   was there as the clock left that moment. Asking for a tenth on the slider gives that tenth, and its
   right end gives the present. Looking and replaying leave the past, the present and the slider's
   reach as they were. A live tick loses only what's over two minutes old. At most one scene is kept
-  for each tick of the last 121 seconds.
-- Only tested: the slider and its marks, that the page draws the moment that's shown, and its memory
-  in a browser. Measured by hand, that levels off at 4.5 MB, or at 29 MB if she drags without a break.
+  for each tick of the last 121 seconds. No nod is kept for a mark outside the slider's span, and
+  looking or replaying loses none.
+- Only tested: the slider, that each nod gets a mark and keeps it as time passes, that the page
+  draws the moment that's shown, and its memory in a browser. Measured by hand, that levels off at
+  4.5 MB, or at 29 MB if she drags without a break.
 
 **A change at an earlier moment leaves all before it alone.** Changing a chain, the tightness, her
 aim or her hold, or waking one person, makes that moment the present, and drops what came after.
 Choosing the same person, setting the same value, pausing and choosing a speed drop nothing.
 
-- Proved, in tape.stet and theater.stet: each of those four changes leaves every earlier moment as it
-  was, and within reach. While she's looking back, it does nothing at all if the value is the same,
-  unless she's leading the watch, and otherwise makes that moment the present. The rule about one
-  chain holds there too. The compiler checks that nothing else replaces a moment.
+- Proved, in tape.stet and theater.stet: each of those five changes leaves every earlier moment as it
+  was, and within reach, and keeps the nods up to then. While she's looking back, it does nothing at
+  all if the value is the same, unless she's leading the watch, and otherwise makes that moment the
+  present. The rules about one chain and one sleeper hold there too. The compiler checks that nothing
+  else replaces a moment.
 
 **The stage, the prediction and the bar all show at 1280 by 800,** and so does the whole panel as
 the page opens. No control moves when "Wake Edith" becomes usable. On a phone the stage, the
@@ -186,6 +200,7 @@ the page never panics is only tested.
   aren't stored, and nor are the speed and the past.
 - What has slipped off the slider's left end is gone. So after a change at an earlier moment, the
   slider covers less than two minutes until the show has caught up.
+- More than 17 marks share the slider evenly, and may overlap. Their stems still point to their times.
 - On a phone the slider and its warning scroll away under the stage. In a window under 640 high,
   nothing stays in view.
 
