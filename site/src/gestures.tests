@@ -127,14 +127,21 @@ test "whatever a control does during a drag, a tremor and a release leave it don
   x = each(600.0, 78.0)
   tab = open_page()
   tab.type("Aim for", "Ada")
+  buttons = tab.texts(css("button"))
+  sliders = ["Ada’s chain", "Steady sway", "Her own chain"]
+  expect buttons.size + sliders.size == 15
+  control = each(0..15)
+
+  // This button does something only while she's asleep.
+  if buttons.get(control) == "Wake Ada" {
+    tab.click("Sway at Ada’s rhythm")
+    expect becomes_true(40s, () => not tab.is_disabled("Wake Ada"))
+  }
+
   tab.type("Steady sway", "70")
   tab.finger_down(css("#stage"), x, 500.0)
   tab.finger_move(css("#stage"), x, 461.0)
   expect if x == 600.0 { readings(tab)[1] == "off" } else { drop(tab, "ada") == 53.0 }
-  buttons = tab.texts(css("button"))
-  sliders = ["Ada’s chain", "Steady sway", "Her own chain"]
-  expect buttons.size + sliders.size == 14
-  control = each(0..14)
   if control < buttons.size {
     tab.press_in(buttons[control], "enter")
   } else {
