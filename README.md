@@ -26,6 +26,9 @@ It's written in Stet, whose pages are experimental, and has been tried only in C
 
 ## The rules
 
+The show moves in *ticks*, 240 to a second, so each tenth on the clock is 24 of them. A volunteer's
+*count* is how many wide swings they've seen in a row.
+
 **The predicted sleeper is the one whose chain best matches the strongest rhythm in the hand's
 recent movement.** Recent means the last 8 seconds, of which the middle counts most. Rhythms are
 whole swings a minute, from 30 to 1200, and the chart draws them all. The best match is the smallest
@@ -38,13 +41,13 @@ slower counts. The best match is predicted even if they're asleep. Their name is
 "(already asleep)", which takes the place of "(a long shot)".
 
 - Proved, in hand.stet and show.stet: the hand's record holds just the last 8 seconds of where it
-  has been, evenly sampled and in order. Those are the show's seconds, which are counted in ticks.
+  has been, evenly sampled and in order. Those are seconds on the show's clock.
 - Proved, in prediction.stet: no measured rhythm is stronger than the one that's used, no
   volunteer's chain matches it better, and a tie goes to the left. A chain's distance from a rhythm
   is what the pendulum's law gives, to a billionth of a swing a minute. Nobody is predicted exactly
   when the strongest rhythm is too faint or under 40, and faintness is the reason given if it's both.
 - Only tested: measuring the rhythms in the record, that too faint means under a centimeter, that
-  only equal chains tie, that the ticks keep up with the clock, and the strip's words.
+  only equal chains tie, that the ticks keep up with real time, and the strip's words.
 
 **A volunteer nods off only after ten wide swings in a row.** A swing is one trip out from the
 middle and back, and is wide if it reaches 9 cm. A narrow one starts the count again. A sleeper
@@ -52,8 +55,8 @@ stays asleep until they're woken, the stage is set afresh or she goes back to be
 
 - Proved, in mind.stet and show.stet: at each tick a volunteer follows their own watch alone, their
   count changes only when a swing ends, every return to the middle ends one, and each is measured
-  afresh. Over any history of swings, their count is full exactly if it has a full run of wide ones.
-  Within a show, only time and waking change a count, and only waking ends a sleep.
+  afresh. Their count is full exactly if they've seen a full run of wide swings. Apart from a fresh
+  stage and going back, only a tick or a waking changes a count, and only a waking ends a sleep.
 - Proved, in scene.stet and tape.stet: each tick of the clock moves every count on by just that rule.
 - Proved, in show.stet: the list that the tally and the caption come from names each sleeper once,
   and nobody who's awake. A new sleeper goes at its end.
@@ -64,23 +67,21 @@ stays asleep until they're woken, the stage is set afresh or she goes back to be
 - Proved, in show.stet and theater.stet: setting a length changes that length, and leaves every
   other watch, every count, the sleepers, the hand, the cord's tension and the chart's record as they
   were. The changed watch keeps its motion too.
-- Proved, in gestures.stet: dragging a volunteer can change only their chain, and pressing or
-  releasing them changes nothing in the show. Swaying, by pointer or keys, sets no chain or count.
-  A drag starts from that volunteer's own length. Moving or releasing a pointer never disturbs a
-  steady sway or an open hand, and releasing the one that leads the watch lets go.
-- Proved or checked by the compiler, in app.stet, stage.stet and controls.stet, for every handler:
-  apart from the buttons at the top, nothing makes a new show, and only a drag or a chain's slider
-  sets a chain, though going back and replaying show the chains as they were. A slider sets only the
-  chain that it's drawn for. Neither it nor the stage wakes anyone or sets the tension. These claims
-  name the show's methods, so a new method needs adding to them, and theater.stet could get round
-  them by calling `opening_show` again.
+- Proved, in gestures.stet: dragging a volunteer starts from their own length, and changes no other
+  chain. Pressing or releasing them changes no watch, chain or count, and swaying sets no chain or
+  count. Moving or releasing a pointer never disturbs a steady sway or an open hand, and releasing
+  the one that leads the gold watch lets go.
+- Proved or checked by the compiler, in app.stet, stage.stet and controls.stet: only the buttons at
+  the top give a fresh stage. Apart from those and going back, only a drag or a chain's own slider
+  changes that chain, and neither of those wakes anyone or sets the tension.
 - Only tested: that a press, a drag, a key or a slider does anything at all, whom a press picks, the
   length that a drag gives, that a chain's drag ends when a control sets that chain, and that one
   stroke of a slider stays with one chain.
 
 **A nod is judged by her aim at that moment.** During an experiment, whoever nods off counts as
 meant. Choosing a different volunteer, in the list or on the stage, ends the experiment, and earlier
-nods stay meant. Choosing the one she's already aiming for ends nothing.
+nods stay meant. Choosing the one she's already aiming for ends nothing. Changing a chain, the
+tightness or her hold ends an experiment too, which isn't proved.
 
 - Proved, in show.stet, scene.stet and theater.stet: a new nod has her aim, or counts as meant if an
   experiment is running. A tick or a choice changes no earlier nod, and a choice ends the experiment
@@ -91,15 +92,16 @@ a sleeper, and otherwise "Now for Basil.", with that person's name. This is only
 
 **Choosing someone never moves a watch or her hand, and never changes a chain or a count.**
 
-- Proved, in theater.stet and gestures.stet: a choice, and a press that takes hold of a volunteer,
-  leave the whole show as it was.
+- Proved, in theater.stet and gestures.stet: choosing someone, or pressing them on the stage, leaves
+  every watch, chain and count as it was, and her hand too.
 - Only tested: that the list does nothing but choose.
 
 **Waking everyone stills the stage, and keeps her settings.**
 
-- Proved, in show.stet: every count is zero, every watch hangs still, the hand is open and its record
-  is blank. The chains and the cord's tension are as they were.
-- Proved, in theater.stet: the page's waking zeroes every count, and keeps those settings.
+- Proved, in show.stet and theater.stet: every count is zero, every watch hangs still, the hand is
+  open and its record is blank. The chains and the cord's tension stay as they're shown, so if she's
+  looking back, she keeps that moment's settings and loses her later ones.
+- Only tested: that the button does nothing more to the watches or her hand.
 
 **Waking one person changes nobody else's watch, count or sleep at that moment.** "Wake Edith" is
 named for whoever she's aiming for, and is disabled while they're awake. It zeroes their count, stops
@@ -109,9 +111,9 @@ pause are as they were. Someone who's been woken can nod off again, which is a n
 
 - Proved, in show.stet, scene.stet and theater.stet: the one she's aiming for is left with no count
   and a still watch, and any experiment ends. Every other watch and count, the other sleepers' order,
-  times and aims, and all that's listed above stay as they were. If that person is awake, nothing
-  changes. The compiler checks that no other control wakes one person.
-- Proved, in cord.stet: stopping a watch leaves the tugs that the cord is drawn from as they were.
+  times and aims, and her hand, aim, chains, clock, speed and pause stay as they were. If that person
+  is awake, nothing changes. The compiler checks that no other control wakes one person.
+- Proved, in cord.stet: stopping a watch doesn't change the pulls that the cord's sway is drawn from.
 - Only tested: the button, its name and when it's disabled, that no other watch moves in the picture,
   and the caption and the prediction afterward.
 
@@ -127,17 +129,19 @@ past. The first two keep the speed and any pause, and "Start over" plays at Norm
 
 - Proved, in timing.stet, scene.stet, tape.stet and theater.stet: the two roundings, that a nod has
   the time of its tick, that the show stands still while the clock waits, and that taking hold ends
-  the wait. Those three buttons empty the past, and treat the speed and a pause as said. The compiler
-  checks that no other control starts a new tape.
+  the wait. Those three buttons forget the past, and keep or reset the speed and a pause as above.
+  The compiler checks that no other control starts the past afresh.
 - Only tested: the words, and that the clock and the list each use the right rounding.
 
 **Speed and pauses never change what happens.** The same actions at the same clock times give the
 same motion, predictions and nods. Slow is a quarter of Normal, and Fast is four times it. Her
 controls work during a pause, but nothing swings or counts.
 
-- Proved, in tape.stet and theater.stet: a live tick depends on nothing but the moment before it,
-  which holds no speed or pause, and setting either leaves every moment alone.
-- Only tested: the three rates, and that a pause stops the ticks.
+- Proved, in tape.stet, theater.stet and gestures.stet: what a tick does depends only on the moment
+  before it, and never on the speed or a pause. "Pause" and the speed buttons change no watch, chain
+  or count.
+- Only tested: the three rates, that a pause stops the ticks, and that those buttons keep a steady
+  sway and lose none of the past.
 
 **Her own hand needs real time.** Taking or leading the gold watch, by pointer or key, plays at
 Normal. Pausing, going back or leaving Normal ends a drag of the gold watch, and lets go. In a
@@ -153,15 +157,14 @@ pauses. A moment includes the changes made at it. "Play" replays what happened, 
 live. Memory doesn't grow with the time that the page has run. A nod keeps its mark when that one
 sleeper is woken, since she can still go back to it, so a person may have several.
 
-- Proved, in tape.stet and theater.stet: whatever she looks back at or replays is identical to what
-  was there as the clock left that moment. Asking for a tenth on the slider gives that tenth, and its
-  right end gives the present. Looking and replaying leave the past, the present and the slider's
-  reach as they were. A live tick loses only what's over two minutes old. At most one scene is kept
-  for each tick of the last 121 seconds. No nod is kept for a mark outside the slider's span, and
-  looking or replaying loses none.
-- Only tested: the slider, that each nod gets a mark and keeps it as time passes, that the page
-  draws the moment that's shown, and its memory in a browser. Measured by hand, that levels off at
-  4.5 MB, or at 29 MB if she drags without a break.
+- Proved, in tape.stet and theater.stet: each tick that she looks back at or replays is just as it
+  was, with the changes made at that tick. Going to a tenth gives its first tick, and going to the
+  right end gives the present. Looking and replaying lose none of the past, the present or the marks.
+  As the show runs, only moments over two minutes old are lost. It keeps at most one copy of the
+  stage for each tick of the last 121 seconds, and no mark from outside the slider's span.
+- Only tested: that the slider goes to the time she picks and does nothing else, that each nod gets a
+  mark and keeps it as time passes, that the page draws the right moment, and its memory in a
+  browser. Measured by hand, that levels off at 4.5 MB, or at 29 MB if she drags without a break.
 
 **A change at an earlier moment leaves all before it alone.** Changing a chain, the tightness, her
 aim or her hold, or waking one person, makes that moment the present, and drops what came after.
@@ -183,11 +186,18 @@ Other pins in a tall stack may overlap. This is only tested.
 **Every watch stays in view in all three experiments,** on a phone too. The stage has room at each end
 for the widest swing that's been found. This is only tested.
 
-The proofs about handlers rely on Stet's model of a page, which is experimental, and those about the
-tape suppose that a tick doesn't panic. The motion itself is only tested. So is the rest of the
-page: that its controls call these rules with the right values, and that its words and drawings show
-their answers. No rule is left to a check at run time, though some indexes and sums are, and that
-the page never panics is only tested.
+**What the proofs leave out:**
+
+- The rules of time are proved of ticks, and not of the tenths that the clock shows. A pause can fall
+  on any tick, so a change made in a pause at "5.0 s" usually first shows at 5.1 when she goes back.
+  Two such changes at "5.0 s", in two runs, can also give different nods. REVIEWS.md has this as a bug.
+- The motion itself is only tested. So is the rest of the page: that its controls call these rules
+  with the right values, and that its words and drawings show their answers.
+- The proofs suppose that nothing panics, which is only tested. No rule is left to a check at run
+  time, though some indexes and sums are.
+- The proofs about controls rely on Stet's model of a page, which is experimental. Those that say
+  "only this control" name today's functions, so new code could get round them, with a new method of
+  `Show` or a second call of `opening_show`.
 
 ## Limits
 
