@@ -1,8 +1,8 @@
 import test_tabs { BrowserTab, becomes_true, css, wait }
 import ./cast { Volunteer }
 import ./helpers {
-  all_but_chain, clock, drop, grab, lean, numbers, open_busy_page, open_page, pace, point, readings,
-  run_until, sleepers, so_far,
+  all_but_chain, clock, drop, ends, expect_trial_kept, grab, lean, numbers, open_busy_page,
+  open_page, open_phone, pace, point, readings, run_trial, run_until, sleepers, so_far,
 }
 
 with test_tabs
@@ -290,4 +290,53 @@ test "a drag of the gold watch carries on through a waking" {
   point(tab, 631.0, 190.0)
   wait(1s)
   expect sleepers(tab).is_empty() and lean(tab, "own") == 14.0
+}
+
+const sliders: List<Text> = ["Edith’s chain", "Steady sway", "Her own chain", "Tightness", "Time"]
+
+// Brings a slider into view, and puts a finger on it at this share of its length. Each move is
+// measured from there.
+fn stroke(tab: BrowserTab, slider: Str, share: F64, moves: [(F64, F64)]) {
+  tab.focus(slider)
+  box = tab.bounding_box(slider)
+  (x, y) = (8.0 + (box.width - 16.0) * share, box.height / 2.0)
+  tab.finger_down(slider, x, y)
+  for (right, down) in moves {
+    now = tab.bounding_box(slider)
+    tab.finger_move(slider, x + right + box.x - now.x, y + down + box.y - now.y)
+  }
+
+  tab.finger_up()
+}
+
+fn page_top(tab: BrowserTab) -> F64 { tab.bounding_box(css("h1")).y }
+
+fn expect_scroll(tab: BrowserTab, slider: Str, share: F64, moves: [(F64, F64)]) {
+  tab.focus(slider)
+  top = page_top(tab)
+  stroke(tab, slider, share, moves)
+  expect page_top(tab) != top
+}
+
+test "a swipe up from a slider's line only scrolls, and a drag of its thumb still sets it" {
+  set_time_limit(3m)
+  tab = open_phone()
+  run_trial(tab)
+  for slider in sliders {
+    expect_scroll(tab, slider, 0.85, [(0.0, -100.0)])
+    expect sliders.map(other => tab.value(other)) == ["55", "81", "41", "6", "5"]
+    expect_trial_kept(tab)
+  }
+
+  stroke(tab, "Tightness", 0.6, [(-130.0, 0.0)])
+  expect tab.value("Tightness") == "2" and ends(tab) == [0.0, 5.0]
+}
+
+test "a swipe up from the line of Steady sway doesn't end an experiment" {
+  tab = open_phone()
+  tab.click("Back and forth")
+  wait(1s)
+  expect_scroll(tab, "Steady sway", 0.85, [(0.0, -100.0)])
+  expect tab.attribute("Back and forth", "aria-pressed") == "true" and readings(tab)[1] == "off"
+  expect caption(tab).contains("Her chain matches Iris’s.")
 }

@@ -1,10 +1,19 @@
 // Steps and readings that the page's tests share.
-import test_tabs { BrowserTab, becomes_true, css, open_tab, wait }
+import test_tabs { BrowserTab, becomes_true, css, open_blank_tab, open_tab, wait }
 import ./cast { Volunteer }
 
 // Fewer frames make a long sway quicker to test, and the motion is the same.
 pub fn open_page() -> BrowserTab {
   tab = open_tab("/")
+  tab.set_frame_rate(10)
+  tab
+}
+
+pub fn open_phone() -> BrowserTab {
+  tab = open_blank_tab()
+  tab.add_touch_screen()
+  tab.resize(390, 800)
+  tab.visit("/")
   tab.set_frame_rate(10)
   tab
 }
@@ -74,6 +83,49 @@ pub fn readings(tab: BrowserTab) -> List<Text> { tab.texts(css(".reading")) }
 
 pub fn sleepers(tab: BrowserTab) -> List<Volunteer> {
   Volunteer.all.filter(who => tab.count(css("#sitter-{who.name}.asleep")) == 1)
+}
+
+pub fn is_looking_back(tab: BrowserTab) -> Bool {
+  tab.is_visible("Looking back. A change here replaces what came after.")
+}
+
+// The seconds at the slider's two ends.
+pub fn ends(tab: BrowserTab) -> List<F64> {
+  ["min", "max"].map(end => tab.attribute("Time", end)?.to_float() else panic("it has no {end}"))
+}
+
+pub fn marks(tab: BrowserTab) -> List<Text> { tab.texts(css(".nod")) }
+
+// All that the page says and draws of a moment.
+pub fn moment(tab: BrowserTab) -> List<Text> {
+  var seen = tab.texts(css("#caption, #stage, #clock, #prediction, .peak, aside"))
+  seen += tab.texts(css(".experiments [aria-pressed=true]"))
+  for control in ["Aim for", "Steady sway", "Her own chain", "Tightness"] {
+    seen.push(tab.value(control))
+  }
+
+  for (selector, attribute) in [
+    ("#watch-own", "transform"), ("#watch-edith", "transform"), ("#watch-ada .links", "y2"),
+    ("#sparks-5", "stroke-dashoffset"), (".trace", "points"), (".strengths", "points"),
+    ("#history-own", "points"), ("#history-edith", "points"),
+  ] {
+    seen.push(tab.attribute(css(selector), attribute) else panic("{selector} is missing"))
+  }
+
+  seen
+}
+
+// Sways at Edith's rhythm for 30 seconds, and goes back to 5.0, so that there's work to lose.
+pub fn run_trial(tab: BrowserTab) {
+  tab.click("Sway at Edith’s rhythm")
+  wait(29s)
+  run_until(tab, 30.0)
+  tab.type("Time", "5.0")
+}
+
+pub fn expect_trial_kept(tab: BrowserTab) {
+  expect pace(tab) == "Paused at Normal" and clock(tab) == 5.0
+  expect ends(tab) == [0.0, 30.0] and marks(tab) == ["E"] and tab.value("Aim for") == "edith"
 }
 
 // Puts Leon to sleep, and then sways at Edith's rhythm until she has counted five wide swings.

@@ -1,21 +1,11 @@
 import test_tabs { BrowserTab, becomes_true, css, wait }
 import ./cast { Volunteer }
 import ./helpers {
-  clock, drop, grab, lean, open_page, pace, point, readings, run_until, sleepers, so_far, sway,
+  clock, drop, ends, grab, is_looking_back, lean, marks, moment, open_page, pace, point, readings,
+  run_until, sleepers, so_far, sway,
 }
 
 with test_tabs
-
-fn is_looking_back(tab: BrowserTab) -> Bool {
-  tab.is_visible("Looking back. A change here replaces what came after.")
-}
-
-// The seconds at the slider's two ends.
-fn ends(tab: BrowserTab) -> List<F64> {
-  ["min", "max"].map(end => tab.attribute("Time", end)?.to_float() else panic("it has no {end}"))
-}
-
-fn marks(tab: BrowserTab) -> List<Text> { tab.texts(css(".nod")) }
 
 // Sways at Edith's rhythm, and pauses once the clock has reached `seconds`.
 fn open_swayed_page(seconds: F64) -> BrowserTab {
@@ -25,25 +15,6 @@ fn open_swayed_page(seconds: F64) -> BrowserTab {
   run_until(tab, seconds)
   tab.click("Pause")
   tab
-}
-
-// All that the page says and draws of a moment.
-fn moment(tab: BrowserTab) -> List<Text> {
-  var seen = tab.texts(css("#caption, #stage, #clock, #prediction, .peak, aside"))
-  seen += tab.texts(css(".experiments [aria-pressed=true]"))
-  for control in ["Aim for", "Steady sway", "Her own chain", "Tightness"] {
-    seen.push(tab.value(control))
-  }
-
-  for (selector, attribute) in [
-    ("#watch-own", "transform"), ("#watch-edith", "transform"), ("#watch-ada .links", "y2"),
-    ("#sparks-5", "stroke-dashoffset"), (".trace", "points"), (".strengths", "points"),
-    ("#history-own", "points"), ("#history-edith", "points"),
-  ] {
-    seen.push(tab.attribute(css(selector), attribute) else panic("{selector} is missing"))
-  }
-
-  seen
 }
 
 test "going back pauses, and shows Edith awake until her time" {
