@@ -1,7 +1,7 @@
 import test_tabs { BrowserTab, becomes_true, css, wait }
 import ./cast { Volunteer }
 import ./helpers {
-  all_but_chain, clock, drop, ends, expect_trial_kept, grab, lean, numbers, open_busy_page,
+  all_but_chain, clock, drop, ends, expect_trial_kept, grab, lean, moment, numbers, open_busy_page,
   open_page, open_phone, pace, point, readings, run_trial, run_until, sleepers, so_far,
 }
 
@@ -339,4 +339,41 @@ test "a swipe up from the line of Steady sway doesn't end an experiment" {
   expect_scroll(tab, "Steady sway", 0.85, [(0.0, -100.0)])
   expect tab.attribute("Back and forth", "aria-pressed") == "true" and readings(tab)[1] == "off"
   expect caption(tab).contains("Her chain matches Iris’s.")
+}
+
+// How far along its line a slider's thumb is.
+fn thumb_share(tab: BrowserTab, slider: Str) -> F64 {
+  [low, high] = ["min", "max"].map(end => numbers(tab, "[aria-label='{slider}']", end)[0])
+    else panic("a slider has two ends")
+  ((tab.value(slider).to_float() else panic("it's a number")) - low) / (high - low)
+}
+
+// These go up, down, aslant, up after a waver, and up and then across.
+const swipes: List<List<(F64, F64)>> = [
+  [(0.0, -60.0)],
+  [(0.0, 40.0)],
+  [(-40.0, -60.0)],
+  [(9.0, 1.0), (9.0, -60.0)],
+  [(0.0, -40.0), (-90.0, -40.0)],
+]
+
+fn all_seen(tab: BrowserTab) -> List<Text> {
+  moment(tab) + sliders.map(slider => tab.value(slider)) + [pace(tab)]
+}
+
+test "no swipe that scrolls changes anything, wherever on whichever slider it starts" {
+  set_time_limit(5m)
+  tab = open_phone()
+  tab.click("Sway at Edith’s rhythm")
+  wait(3s)
+  if each(false, true) { tab.type("Time", "1.5") } else { tab.click("Let go") }
+  expect tab.count(css("input")) == sliders.size
+  (seen, span) = (all_seen(tab), ends(tab))
+  for slider in sliders {
+    // The finger lands on the edge of the thumb, and then on the line.
+    for share in [thumb_share(tab, slider) - 0.02, 0.1] {
+      for moves in swipes { expect_scroll(tab, slider, share, moves) }
+      expect all_seen(tab) == seen and ends(tab) == span
+    }
+  }
 }
