@@ -176,6 +176,10 @@ Choosing the same person, setting the same value, pausing and choosing a speed d
   present. The rules about one chain and one sleeper hold there too. The compiler checks that nothing
   else replaces a moment.
 
+**Scrolling never changes the show.** A finger sets a slider only once it has gone sideways by more
+than 15 pixels, and from then on the page doesn't scroll. A swipe or a tap changes nothing, whichever
+slider it starts on. The mouse and the keys set a slider at once. This is only tested.
+
 **The stage, the prediction and the bar all show at 1280 by 800,** and so does the whole panel as
 the page opens. No control moves when "Wake Edith" becomes usable. On a phone the stage, the
 prediction, the clock and "Pause" stay in view while the panel is used. This is only tested.
@@ -233,7 +237,7 @@ It's all in site/src.
 | Rules and motion | chain, watch, cord, hand, spectrum, prediction, mind, cast, show, scene, tape |
 | Other plain functions | flow, timing, report, experiments, layout, plot, looks |
 | State | theater, gestures |
-| Views | app, stage, rigging, people, nameplates, guide, transport, timeline, strip, history, controls, explanation |
+| Views | app, stage, rigging, people, nameplates, guide, transport, timeline, strip, history, controls, slider, explanation |
 
 The page uses Stet's look and icons. It leaves widgets/shortcuts, since its keys belong to the stage
 and the sliders need the same arrows, and widgets/toasts, since news of who nodded off should stay

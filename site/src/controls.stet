@@ -7,6 +7,7 @@ import ./experiments { Experiment }
 import ./looks
 import ./report
 import ./show { Show }
+import ./slider { Slider }
 import ./theater
 
 pub view Controls() {
@@ -86,13 +87,12 @@ view HerWatch() {
       </button>
     </div>
     <Setting label="Steady sway" reading={@reading} is_stacked={true}>
-      <input
-        type="range"
+      <Slider
         aria-label="Steady sway"
         min="50"
         max="160"
-        value={theater.tempo}
-        on.input={theater.set_grip(:steady(value))}
+        level={theater.tempo}
+        on.slide={theater.set_grip(:steady(value))}
       />
     </Setting>
     <ChainSlider label="Her own chain" knot={middle}/>
@@ -111,13 +111,12 @@ view TheCord() {
   <section>
     <h2>"The cord"</h2>
     <Setting label="Tightness" reading={describe(@tension)}>
-      <input
-        type="range"
+      <Slider
         aria-label="Tightness"
         min="0"
         max={tightest}
-        value={@tension}
-        on.input={theater.set_tension(value)}
+        level={@tension}
+        on.slide={theater.set_tension(value)}
       />
     </Setting>
   </section>
@@ -145,14 +144,13 @@ view ChainSlider(label: Str, knot: Knot) {
   live reading = "{@length} cm, prefers {chain.rhythm(@length)} swings a minute"
 
   <Setting label={label} reading={@reading} is_stacked={true}>
-    <input
-      type="range"
+    <Slider
       aria-label={label}
       aria-valuetext={@reading}
       min={shortest}
       max={longest}
-      value={@length}
-      on.input={theater.set_length(knot, value)}
+      level={@length}
+      on.slide={theater.set_length(knot, value)}
     />
   </Setting>
 }

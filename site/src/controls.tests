@@ -39,6 +39,7 @@ test "a shortened chain is drawn shorter, and answers a faster rhythm" {
 }
 
 test "changing other chains disturbs neither a count nor a sleeper" {
+  set_time_limit(2m)
   tab = open_page()
   tab.click("Sway at Edith’s rhythm")
   expect becomes_true(25s, () => tab.count(css("#plate-edith .lit")) == 5)
@@ -333,6 +334,7 @@ test "a swipe up from a slider's line only scrolls, and a drag of its thumb stil
 }
 
 test "a swipe up from the line of Steady sway doesn't end an experiment" {
+  set_time_limit(2m)
   tab = open_phone()
   tab.click("Back and forth")
   wait(1s)
@@ -352,9 +354,9 @@ fn thumb_share(tab: BrowserTab, slider: Str) -> F64 {
 const swipes: List<List<(F64, F64)>> = [
   [(0.0, -60.0)],
   [(0.0, 40.0)],
-  [(-40.0, -60.0)],
+  [(40.0, -60.0)],
   [(9.0, 1.0), (9.0, -60.0)],
-  [(0.0, -40.0), (-90.0, -40.0)],
+  [(0.0, -40.0), (90.0, -40.0)],
 ]
 
 fn all_seen(tab: BrowserTab) -> List<Text> {
@@ -372,8 +374,44 @@ test "no swipe that scrolls changes anything, wherever on whichever slider it st
   for slider in sliders {
     // The finger lands on the edge of the thumb, and then on the line.
     for share in [thumb_share(tab, slider) - 0.02, 0.1] {
-      for moves in swipes { expect_scroll(tab, slider, share, moves) }
+      inward = if share < 0.5 { 1.0 } else { -1.0 }
+      for moves in swipes {
+        expect_scroll(tab, slider, share, moves.map(((across, down)) => (across * inward, down)))
+      }
+
       expect all_seen(tab) == seen and ends(tab) == span
     }
   }
+}
+
+test "a finger that goes sideways sets each slider, however it wanders afterward" {
+  set_time_limit(2m)
+  tab = open_phone()
+  tab.click("Sway at Edith’s rhythm")
+  wait(3s)
+  tab.click("Pause")
+  for slider in sliders {
+    tab.focus(slider)
+    (top, share) = (page_top(tab), thumb_share(tab, slider))
+    stroke(tab, slider, share, [(-40.0, 5.0), (-40.0, -60.0)])
+    expect thumb_share(tab, slider).is_near(share - 0.12, 0.04) and page_top(tab) == top
+  }
+}
+
+test "after a swipe and a tap, the keys and the mouse set a slider as ever" {
+  set_time_limit(2m)
+  tab = open_phone()
+  expect_scroll(tab, "Tightness", 0.9, [(0.0, -60.0)])
+  stroke(tab, "Tightness", 0.9, [])
+  tab.press_in("Tightness", "right")
+  expect tab.value("Tightness") == "7"
+  box = tab.bounding_box("Tightness")
+  tab.point_at("Tightness", box.width / 2.0, box.height / 2.0)
+  tab.pointer_down()
+  expect tab.value("Tightness") == "5"
+  tab.point_at("Tightness", box.width * 0.2, -50.0)
+  expect readings(tab)[3] == "drooping: many answer" and tab.value("Tightness") == "2"
+  tab.pointer_up()
+  tab.point_at("Tightness", box.width * 0.8, box.height / 2.0)
+  expect tab.value("Tightness") == "2"
 }

@@ -3,6 +3,7 @@ import ./gestures
 import ./looks
 import ./plot
 import ./report
+import ./slider { Slider }
 import ./theater
 import ./timing { seconds, tenth_after }
 
@@ -23,16 +24,15 @@ pub view Timeline() {
 
   <div class="timeline">
     <Marks first={@first} last={@last}/>
-    <input
-      type="range"
+    <Slider
       aria-label="Time"
       aria-valuetext={timing.text(theater.clock)}
       min={seconds(@first)}
       max={seconds(@last)}
-      step="0.1"
-      value={seconds(@thumb)}
+      steps_a_unit={10.0}
+      level={@thumb}
       disabled={@first == @last and not @is_looking_back}
-      on.input={gestures.go_to(timing.nearest_tenth(value))}
+      on.slide={gestures.go_to(value)}
     />
     <small>
       if not @is_looking_back { "Time, for up to two minutes back" }

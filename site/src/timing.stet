@@ -26,8 +26,6 @@ pub fn tenth_after(time: Int) -> Int {
 
 pub fn seconds(tenths: Int) -> F64 { F64(tenths) / 10.0 }
 
-pub fn nearest_tenth(time: F64) -> Int { (time * 10.0).round().to_int_clamped() }
-
 pub fn text(tenths: Int) -> Text { "{seconds(tenths).to_fixed(1)} s" }
 
 expect text(0) == "0.0 s" and text(123) == "12.3 s" and text(36_000) == "3600.0 s"
