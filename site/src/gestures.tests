@@ -1,8 +1,8 @@
 import test_tabs { BrowserTab, becomes_true, css, wait }
 import ./cast { Volunteer }
 import ./helpers {
-  all_but_chain, drop, grab, lean, numbers, open_busy_page, open_page, point, readings, sleepers,
-  sway, widest_lean,
+  all_but_chain, drop, ends, grab, lean, numbers, open_busy_page, open_page, open_phone, point,
+  readings, run_until, sleepers, sway, widest_lean,
 }
 
 with test_tabs
@@ -237,4 +237,48 @@ test "Space doesn't scroll the page, and Tab still leaves the stage" {
   expect tab.bounding_box(css("#stage")).y == top and tab.is_focused(css("#stage"))
   tab.press("tab")
   expect not tab.is_focused(css("#stage"))
+}
+
+type Pointer = finger | mouse
+
+// A point of the stage's picture, given as shares of the width and height of something on it.
+fn spot_in(tab: BrowserTab, selector: Str, across: F64, down: F64) -> Point {
+  (box, stage) = (tab.bounding_box(css(selector)), tab.bounding_box(css("#stage")))
+  scale = 620.0 / stage.height
+  Point {
+    x: (box.x + box.width * across - stage.x) * scale,
+    y: (box.y + box.height * down - stage.y) * scale,
+  }
+}
+
+fn press_at(tab: BrowserTab, pointer: Pointer, spot: Point) {
+  if pointer == :finger {
+    tab.finger_down(css("#stage"), spot.x, spot.y)
+    tab.finger_up()
+  } else {
+    point(tab, spot.x, spot.y)
+    tab.pointer_down()
+    tab.pointer_up()
+  }
+}
+
+test "the ends of a name don't aim for the neighbor, on a phone or in a narrow window" {
+  set_time_limit(3m)
+  pointer = each(Pointer.finger, :mouse)
+  tab = if pointer == :finger { open_phone() } else { open_page() }
+  if pointer == :mouse { tab.resize(690, 800) }
+  tab.type("Aim for", "Jonah")
+  tab.click("Sway at Jonah’s rhythm")
+  wait(19s)
+  run_until(tab, 20.0)
+  tab.type("Time", "5.0")
+  for across in [0.08, 0.9] {
+    press_at(tab, pointer, spot_in(tab, "#plate-jonah text", across, 0.5))
+    expect tab.value("Aim for") == "jonah" and ends(tab) == [0.0, 20.0]
+  }
+
+  for name in ["basil", "greta"] {
+    press_at(tab, pointer, spot_in(tab, "#plate-{name} text", 0.93, 0.5))
+    expect tab.value("Aim for") == name
+  }
 }
