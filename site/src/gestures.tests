@@ -282,3 +282,17 @@ test "the ends of a name don't aim for the neighbor, on a phone or in a narrow w
     expect tab.value("Aim for") == name
   }
 }
+
+// The names are measured as they're drawn, so this holds in whatever font the browser has.
+test "every name aims for its owner, out to the corners of its letters, at every width" {
+  set_time_limit(3m)
+  (width, pointer) = each((320, Pointer.finger), (699, :mouse), (700, :finger), (1280, :mouse))
+  tab = open_page()
+  tab.resize(width, 800)
+  for (across, down) in [(0.0, 0.25), (1.0, 0.25), (0.0, 0.8), (1.0, 0.8)] {
+    for who in Volunteer.all {
+      press_at(tab, pointer, spot_in(tab, "#plate-{who.name} text", across, down))
+      expect tab.value("Aim for") == who.name
+    }
+  }
+}
