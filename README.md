@@ -8,7 +8,8 @@ its rhythms, and predicts who will nod off.
 - **Sway** by dragging the gold watch. The ring keeps the rhythm of the volunteer you're aiming for.
   With the stage focused, ← and → sway it too, and 1 to 9 take it from far left to far right.
 - **Let go** by releasing the pointer or pressing Space, and watch the motion pass back and forth.
-- **Aim** by pressing a volunteer, and drag them up or down to change their chain.
+- **Aim** by pressing a volunteer or any letter of their name, and drag them up or down to change
+  their chain.
 - The panel changes any chain, tightens the cord, keeps a steady sway for you, and wakes everyone
   or just the one you're aiming for. It says that a chain's rhythm is in swings a minute, to a screen
   reader too.

@@ -1,4 +1,4 @@
-import test_tabs { BrowserTab, becomes_true, css, wait }
+import test_tabs { BoundingBox, BrowserTab, becomes_true, css, wait }
 import ./cast { Volunteer }
 import ./helpers {
   all_but_chain, drop, ends, grab, lean, numbers, open_busy_page, open_page, open_phone, point,
@@ -241,14 +241,21 @@ test "Space doesn't scroll the page, and Tab still leaves the stage" {
 
 type Pointer = finger | mouse
 
-// A point of the stage's picture, given as shares of the width and height of something on it.
-fn spot_in(tab: BrowserTab, selector: Str, across: F64, down: F64) -> Point {
-  (box, stage) = (tab.bounding_box(css(selector)), tab.bounding_box(css("#stage")))
+// Where the browser has drawn these things, in the units of the stage's picture.
+fn drawn(tab: BrowserTab, selector: Str) -> List<BoundingBox> {
+  stage = tab.bounding_box(css("#stage"))
   scale = 620.0 / stage.height
-  Point {
-    x: (box.x + box.width * across - stage.x) * scale,
-    y: (box.y + box.height * down - stage.y) * scale,
-  }
+  tab.bounding_boxes(css(selector)).map(box => BoundingBox {
+    x: (box.x - stage.x) * scale,
+    y: (box.y - stage.y) * scale,
+    width: box.width * scale,
+    height: box.height * scale,
+  })
+}
+
+// `across` and `down` are shares of the box's width and height.
+fn spot_in(box: BoundingBox, across: F64, down: F64) -> Point {
+  Point { x: box.x + box.width * across, y: box.y + box.height * down }
 }
 
 fn press_at(tab: BrowserTab, pointer: Pointer, spot: Point) {
@@ -273,12 +280,12 @@ test "the ends of a name don't aim for the neighbor, on a phone or in a narrow w
   run_until(tab, 20.0)
   tab.type("Time", "5.0")
   for across in [0.08, 0.9] {
-    press_at(tab, pointer, spot_in(tab, "#plate-jonah text", across, 0.5))
+    press_at(tab, pointer, spot_in(drawn(tab, "#plate-jonah text")[0], across, 0.5))
     expect tab.value("Aim for") == "jonah" and ends(tab) == [0.0, 20.0]
   }
 
   for name in ["basil", "greta"] {
-    press_at(tab, pointer, spot_in(tab, "#plate-{name} text", 0.93, 0.5))
+    press_at(tab, pointer, spot_in(drawn(tab, "#plate-{name} text")[0], 0.93, 0.5))
     expect tab.value("Aim for") == name
   }
 }
@@ -289,9 +296,10 @@ test "every name aims for its owner, out to the corners of its letters, at every
   (width, pointer) = each((320, Pointer.finger), (699, :mouse), (700, :finger), (1280, :mouse))
   tab = open_page()
   tab.resize(width, 800)
+  names = drawn(tab, "[id^=plate-] text")
   for (across, down) in [(0.0, 0.25), (1.0, 0.25), (0.0, 0.8), (1.0, 0.8)] {
-    for who in Volunteer.all {
-      press_at(tab, pointer, spot_in(tab, "#plate-{who.name} text", across, down))
+    for seat, who in Volunteer.all {
+      press_at(tab, pointer, spot_in(names[seat], across, down))
       expect tab.value("Aim for") == who.name
     }
   }

@@ -1,4 +1,5 @@
 // Where things are on the stage, in the units of its picture.
+import ./cast { Volunteer }
 import ./cord { Cord, Knot, Tension, knots, middle, tightest }
 import ./chain
 import ./watch { Watch }
@@ -18,6 +19,11 @@ pub const gold_size = 1.45
 
 // A press that's on no watch still counts for one whose middle is this near.
 const watch_margin = 22.0
+
+// The names stand on this line, or a row lower, and none reaches farther than this from its middle.
+const name_line = floor + 37.0
+const name_row = 23.0
+const name_reach = 40.0
 
 pub data Point { x: F64, y: F64 }
 
@@ -45,6 +51,26 @@ pub fn Layout.knot_at(self, knot: Knot, tension: Tension) -> Point {
   sag = 4.0 + 5.0 * F64(tightest - tension)
   half = @width / 2.0
   Point { x: half + out, y: cord_top + sag * (1.0 - (out / half).powi(2)) }
+}
+
+// On a phone the names are wider than their columns, so they take two rows.
+fn Layout.is_in_second_row(self, who: Volunteer) -> Bool { self == :narrow and Int(who) % 2 == 1 }
+
+// The middle of the line that a name stands on.
+pub fn Layout.name_at(self, who: Volunteer) -> Point {
+  Point {
+    x: @knot_at(who.knot, tightest).x,
+    y: if @is_in_second_row(who) { name_line + name_row } else { name_line },
+  }
+}
+
+// Whose name a press is on, or just beside.
+fn Layout.name_under(self, point: Point) -> Volunteer? {
+  if point.y < name_line - name_row { return none }
+  is_low = self == :narrow and point.y > name_line + 4.5
+  row = Volunteer.all.filter(who => @is_in_second_row(who) == is_low)
+  nearest = try row.min_by(who => (@name_at(who).x - point.x).abs())
+  if (@name_at(nearest).x - point.x).abs() <= name_reach { nearest } else { none }
 }
 
 // A watch as it's drawn. Its knot has swayed from `rest` to `pivot`, and `angle` is in radians.
@@ -79,9 +105,10 @@ fn Hanging.distance_to(self, point: Point) -> F64 {
   (@center().x - point.x).hypot(@center().y - point.y)
 }
 
-// The knot that a press is meant for. A watch under it wins, even one that has swung over a
+// The knot that a press is meant for. A name or a watch under it wins, even one that reaches over a
 // neighbor, and otherwise it's the nearest column.
 pub fn Layout.knot_under(self, point: Point, cord: Cord) -> Knot {
+  if @name_under(point) is some(who) { return who.knot }
   hangings = @hang(cord)
 
   // The gold watch is drawn in front, and each of the others covers those to its left.

@@ -1,22 +1,20 @@
 // The names along the front of the stage, with a lamp for each wide swing in a row.
 import ./cast { Volunteer }
-import ./layout { Layout, floor }
+import ./layout { Layout }
 import ./looks
 import ./mind { Mind, swings_to_sleep }
 
-pub view Nameplate(who: Volunteer, plan: Layout, x: F64, state: Mind, is_chosen: Bool) {
-  // On a phone there's no room for the lamps, and the names take two rows.
-  live drop = if plan == :narrow and Int(who) % 2 == 1 { 23.0 } else { 0.0 }
-
+pub view Nameplate(who: Volunteer, plan: Layout, state: Mind, is_chosen: Bool) {
   <g
     id="plate-{who.name}"
     class.chosen={is_chosen}
     class.crowded={plan == :narrow}
-    transform="translate({x} {floor + 37.0 + @drop})"
+    transform="translate({plan.name_at(who).text()})"
     fill={looks.of(who).color}
   >
     if is_chosen { <rect x="-34" y="-18" width="68" height="23" rx="11.5"/> }
     <text>{who.title}</text>
+    // On a phone there's no room for the lamps.
     if plan == :wide {
       for i in 0..swings_to_sleep {
         <rect

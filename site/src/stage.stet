@@ -43,13 +43,7 @@ pub view Stage(plan: Layout) {
     for who in Volunteer.all {
       state = theater.running.mind_of(who)
       <Sitter who={who} hanging={@hangings[who.knot]} state={state}/>
-      <Nameplate
-        who={who}
-        plan={plan}
-        x={@hangings[who.knot].rest.x}
-        state={state}
-        is_chosen={who == theater.chosen}
-      />
+      <Nameplate who={who} plan={plan} state={state} is_chosen={who == theater.chosen}/>
     }
     <Student hanging={@hangings[middle]} is_holding={theater.is_holding}/>
     <Rope plan={plan} hangings={@hangings}/>
