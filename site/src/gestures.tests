@@ -1,8 +1,9 @@
 import test_tabs { BoundingBox, BrowserTab, becomes_true, css, wait }
 import ./cast { Volunteer }
 import ./helpers {
-  all_but_chain, drop, ends, grab, lean, numbers, open_busy_page, open_page, open_phone, point,
-  readings, run_until, sleepers, sway, widest_lean,
+  all_but_chain, drop, ends, expect_trial_kept, grab, lean, moment, numbers, open_busy_page,
+  open_page, open_phone, pace, point, readings, run_trial, run_until, sleepers, so_far, sway,
+  widest_lean,
 }
 
 with test_tabs
@@ -303,4 +304,31 @@ test "every name aims for its owner, out to the corners of its letters, at every
       expect tab.value("Aim for") == who.name
     }
   }
+}
+
+test "while she's looking back, a press on the curtain only gives the stage the focus" {
+  set_time_limit(3m)
+  tab = open_page()
+  run_trial(tab)
+  seen = moment(tab)
+  corner = Point { x: 1190.0, y: 10.0 }
+  word = spot_in(drawn(tab, "#paused")[0], 0.5, 0.5)
+  for spot in [corner, word, Point { x: 147.0, y: 520.0 }] {
+    press_at(tab, :mouse, spot)
+    expect_trial_kept(tab)
+  }
+
+  point(tab, corner.x, corner.y)
+  tab.pointer_down()
+  point(tab, corner.x, 300.0)
+  tab.pointer_up()
+  expect_trial_kept(tab)
+  expect moment(tab) == seen
+  tab.press("p")
+  wait(14s)
+  run_until(tab, 20.0)
+  expect so_far(tab) == "So far: Edith (19.8 s)."
+  tab.type("Time", "5.0")
+  press_at(tab, :mouse, spot_in(drawn(tab, "#sitter-leon .head")[0], 0.5, 0.5))
+  expect tab.value("Aim for") == "leon" and ends(tab) == [0.0, 5.0]
 }
