@@ -259,13 +259,15 @@ fn spot_in(box: BoundingBox, across: F64, down: F64) -> Point {
   Point { x: box.x + box.width * across, y: box.y + box.height * down }
 }
 
-fn press_at(tab: BrowserTab, pointer: Pointer, spot: Point) {
+fn press_at(tab: BrowserTab, pointer: Pointer, spot: Point, to: Point? = none) {
   if pointer == :finger {
     tab.finger_down(css("#stage"), spot.x, spot.y)
+    if to is some(end) { tab.finger_move(css("#stage"), end.x, end.y) }
     tab.finger_up()
   } else {
     point(tab, spot.x, spot.y)
     tab.pointer_down()
+    if to is some(end) { point(tab, end.x, end.y) }
     tab.pointer_up()
   }
 }
@@ -318,10 +320,7 @@ test "while she's looking back, a press on the curtain only gives the stage the 
     expect_trial_kept(tab)
   }
 
-  point(tab, corner.x, corner.y)
-  tab.pointer_down()
-  point(tab, corner.x, 300.0)
-  tab.pointer_up()
+  press_at(tab, :mouse, corner, to: Point { ..corner, y: 300.0 })
   expect_trial_kept(tab)
   expect moment(tab) == seen
   tab.press("p")
@@ -331,4 +330,32 @@ test "while she's looking back, a press on the curtain only gives the stage the 
   tab.type("Time", "5.0")
   press_at(tab, :mouse, spot_in(drawn(tab, "#sitter-leon .head")[0], 0.5, 0.5))
   expect tab.value("Aim for") == "leon" and ends(tab) == [0.0, 5.0]
+}
+
+// The grid falls on chains, poles and books, as well as on the curtain, the floor and the apron.
+test "while she's looking back, no press or drag that starts clear of everyone changes anything" {
+  set_time_limit(3m)
+  (width, pointer, is_replaying) = each((1280, Pointer.mouse, false), (390, Pointer.finger, true))
+  tab = open_page()
+  tab.resize(width, 800)
+  tab.click("Sway at Edith’s rhythm")
+  wait(2s)
+  tab.type("Time", "1.0")
+  if is_replaying { tab.click("Play") }
+  (seen, span, as_set) = (moment(tab), ends(tab), pace(tab))
+  figures = drawn(tab, ".watch, .head, .arms, .sleeves, .legs, [id^=plate-]")
+  center = numbers(tab, "#stage", "viewBox")[2] / 2.0
+  poles = ["ada", "edith", "jonah"].map(name => numbers(tab, "#plate-{name}", "transform")[0])
+  var tried = 0
+  for x in poles + [15.0, center, center + 55.0, center * 2.0 - 15.0] {
+    for y in [20.0, 110.0, 270.0, 430.0, 540.0, 600.0] {
+      around = BoundingBox { x: x - 20.0, y: y - 20.0, width: 40.0, height: 40.0 }
+      if figures.any(figure => figure.overlaps(around)) { continue }
+      press_at(tab, pointer, Point { x, y }, to: Point { x: poles[0], y: 290.0 })
+      expect ends(tab) == span
+      tried += 1
+    }
+  }
+
+  expect tried >= 25 and moment(tab) == seen and pace(tab) == as_set
 }
