@@ -177,6 +177,16 @@ Choosing the same person, setting the same value, pausing and choosing a speed d
   present. The rules about one chain and one sleeper hold there too. The compiler checks that nothing
   else replaces a moment.
 
+**While she's looking back, a press on nobody changes nothing.** Paused or in a replay, a press on the
+stage counts only on or just beside a watch, a name or a person, the student included. Any other
+press, and a drag that begins with it, only gives the stage the focus. Chains, poles and the
+student's books are nobody. In the present, a press on those or on the curtain goes to the nearest
+column. Every letter of a name aims for that person.
+
+- Proved, in gestures.stet: a press that's found to be on nobody changes no moment, pause or speed,
+  and starts no drag. A pointer that has no drag changes nothing as it moves or lifts.
+- Only tested: finding who's under a press, and the focus.
+
 **Scrolling never changes the show.** A finger sets a slider only once it has gone sideways by more
 than 15 pixels, and from then on the page doesn't scroll. A swipe or a tap changes nothing, whichever
 slider it starts on. The mouse and the keys set a slider at once. This is only tested.
@@ -236,7 +246,7 @@ It's all in site/src.
 | Part | Files |
 |-|-|
 | Rules and motion | chain, watch, cord, hand, spectrum, prediction, mind, cast, show, scene, tape |
-| Other plain functions | flow, timing, report, experiments, layout, plot, looks |
+| Other plain functions | flow, timing, report, experiments, layout, figures, plot, looks |
 | State | theater, gestures |
 | Views | app, stage, rigging, people, nameplates, guide, transport, timeline, strip, history, controls, slider, explanation |
 

@@ -2,9 +2,11 @@
 import ./cast { Volunteer }
 import ./chain { Length, longest, shortest }
 import ./cord { Knot, middle }
+import ./figures
 import ./hand { steady_width }
 import ./layout { Layout, Point, units_a_centimeter }
 import ./show { Show }
+import ./tape { Tape }
 import ./theater
 import ./timing { Speed }
 import ./watch { reach }
@@ -40,6 +42,17 @@ fn on_stage(event: PointerEvent, plan: Layout) -> Point {
   Point { x: event.x * scale, y: event.y * scale }
 }
 
+// While she's looking back, a stray press would cost all that came after, so it has to be on
+// someone.
+fn knot_pressed(event: PointerEvent, plan: Layout, tape: Tape) -> Knot? {
+  (point, show) = (on_stage(event, plan), tape.shown.show)
+  if tape.is_looking_back() {
+    figures.knot_touched(plan, point, show.cord, show.hand.grip is not :open)
+  } else {
+    plan.knot_under(point, show.cord)
+  }
+}
+
 pub fn press(event: PointerEvent, plan: Layout) {
   claim theater.tape.shown.show.differs_only_in_grip(old theater.tape.shown.show)
 
@@ -48,9 +61,21 @@ pub fn press(event: PointerEvent, plan: Layout) {
     identical(theater.tape.shown.show, old theater.tape.shown.show)
   }
 
+  // A press on nobody changes nothing, and starts no drag that could.
+  claim if event.button == 0 and knot_pressed(event, plan, old theater.tape) is none {
+    identical(theater.tape, old theater.tape)
+      and theater.is_paused == old theater.is_paused
+      and theater.speed == old theater.speed
+      and not @drags.has(event.id)
+  }
+
   if event.button != 0 { return }
   point = on_stage(event, plan)
-  knot = plan.knot_under(point, theater.tape.shown.show.cord)
+  knot = knot_pressed(event, plan, theater.tape) else {
+    _ = @drags.swap_remove(event.id)
+    return
+  }
+
   if Volunteer.all.first_where(who => who.knot == knot) is some(who) {
     take_chain(event.id, who, point.y)
   } else if not is_swaying() {
@@ -93,7 +118,7 @@ pub fn move(event: PointerEvent, plan: Layout) {
     some(:adjusting(who, _, _, _)) =>
       theater.tape.shown.show.differs_only_in_chain(old theater.tape.shown.show, who.knot)
     some(:swaying) => theater.tape.shown.show.differs_only_in_grip(old theater.tape.shown.show)
-    none => identical(theater.tape.shown.show, old theater.tape.shown.show)
+    none => identical(theater.tape, old theater.tape)
   }
 
   // A pointer has no say over a hand that has let go, or is keeping a steady sway.
@@ -134,7 +159,7 @@ pub fn release(event: PointerEvent) {
     theater.tape.shown.show.hand.grip is :open
       and theater.tape.shown.show.differs_only_in_grip(old theater.tape.shown.show)
   } else {
-    identical(theater.tape.shown.show, old theater.tape.shown.show)
+    identical(theater.tape, old theater.tape)
   }
 
   drag = @drags.swap_remove(event.id) else return

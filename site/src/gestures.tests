@@ -359,3 +359,27 @@ test "while she's looking back, no press or drag that starts clear of everyone c
 
   expect tried >= 25 and moment(tab) == seen and pace(tab) == as_set
 }
+
+test "while she's looking back, a press still counts on a watch, a name or any part of a person" {
+  set_time_limit(3m)
+  tab = open_page()
+  tab.resize(each(1280, 390), 800)
+  for (selector, across, down, taken) in [
+    ("#watch-ada .case", 0.5, 0.5, "ada"), ("#plate-cora text", 0.0, 0.5, "cora"),
+    ("#sitter-basil .head", 1.0, 0.5, "basil"), ("#sitter-hugo .shoes", 0.0, 1.0, "hugo"),
+    ("#watch-own .case", 0.5, 0.5, "own"), ("#student .head", 0.5, 0.5, "own"),
+    ("#student > circle:last-of-type", 0.8, 0.8, "own"), ("#student .shoes", 1.0, 1.0, "own"),
+  ] {
+    tab.click("Start over")
+    tab.click("Sway at Edith’s rhythm")
+    wait(600ms)
+    tab.type("Time", "0.3")
+    press_at(tab, :mouse, spot_in(drawn(tab, selector)[0], across, down))
+    expect ends(tab) == [0.0, 0.3]
+    if taken == "own" {
+      expect pace(tab) == "Playing at Normal" and tab.value("Aim for") == "edith"
+    } else {
+      expect tab.value("Aim for") == taken
+    }
+  }
+}

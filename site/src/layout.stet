@@ -28,6 +28,8 @@ const name_reach = 40.0
 pub data Point { x: F64, y: F64 }
 
 pub fn Point.text(self) -> Text { "{@x.to_fixed(1)} {@y.to_fixed(1)}" }
+pub fn Point.moved(self, right: F64, down: F64) -> Point { Point { x: @x + right, y: @y + down } }
+pub fn Point.distance_to(self, other: Point) -> F64 { (@x - other.x).hypot(@y - other.y) }
 
 // `aisle` is the room on each side of the student, and `spacing` is between the volunteers. Both
 // layouts leave 110 beyond the last knot, for the widest swing, the cord's sway and a watch's case.
@@ -65,7 +67,7 @@ pub fn Layout.name_at(self, who: Volunteer) -> Point {
 }
 
 // Whose name a press is on, or just beside.
-fn Layout.name_under(self, point: Point) -> Volunteer? {
+pub fn Layout.name_under(self, point: Point) -> Volunteer? {
   if point.y < name_line - name_row { return none }
   is_low = self == :narrow and point.y > name_line + 4.5
   row = Volunteer.all.filter(who => @is_in_second_row(who) == is_low)
@@ -101,8 +103,16 @@ pub fn Hanging.center(self) -> Point {
 // Where the watch is when nothing moves.
 pub fn Hanging.home(self) -> Point { Point { ..@rest, y: @rest.y + @drop } }
 
-fn Hanging.distance_to(self, point: Point) -> F64 {
-  (@center().x - point.x).hypot(@center().y - point.y)
+fn Hanging.distance_to(self, point: Point) -> F64 { @center().distance_to(point) }
+
+// The gold watch is drawn in front, and each of the others covers those to its left.
+pub fn watch_under(point: Point, hangings: [Hanging]) -> Knot? {
+  if hangings[middle].distance_to(point) < case_radius * gold_size { return middle }
+  for knot in reverse 0..knots {
+    if hangings[knot].distance_to(point) < case_radius { return knot }
+  }
+
+  none
 }
 
 // The knot that a press is meant for. A name or a watch under it wins, even one that reaches over a
@@ -110,12 +120,7 @@ fn Hanging.distance_to(self, point: Point) -> F64 {
 pub fn Layout.knot_under(self, point: Point, cord: Cord) -> Knot {
   if @name_under(point) is some(who) { return who.knot }
   hangings = @hang(cord)
-
-  // The gold watch is drawn in front, and each of the others covers those to its left.
-  if hangings[middle].distance_to(point) < case_radius * gold_size { return middle }
-  for knot in reverse 0..knots {
-    if hangings[knot].distance_to(point) < case_radius { return knot }
-  }
+  if watch_under(point, hangings) is some(knot) { return knot }
 
   var nearest = middle
   for knot in 0..knots {

@@ -1,6 +1,7 @@
 // Drawings of the volunteers and the student. Each has the middle of their head at the origin.
 import ./cast { Volunteer }
-import ./layout { Hanging, Point, floor }
+import ./figures { shoulder }
+import ./layout { Hanging, floor }
 import ./looks { Look }
 import ./mind { Mind, swings_to_sleep }
 
@@ -17,7 +18,7 @@ const book_thickness = 19.0
 // The stool winds up or down to keep its sitter just under the watch.
 pub view Sitter(who: Volunteer, hanging: Hanging, state: Mind) {
   live look = looks.of(who)
-  live head = Point { ..hanging.home(), y: hanging.home().y + 48.0 }
+  live head = figures.sitter_head(hanging)
   live ground = floor - @head.y
 
   <g
@@ -43,20 +44,18 @@ pub view Sitter(who: Volunteer, hanging: Hanging, state: Mind) {
   </g>
 }
 
-// She stands on her textbooks. Her arm is up while she has the watch, and on her hip otherwise.
+// She stands on her textbooks.
 pub view Student(hanging: Hanging, is_holding: Bool) {
-  live head = Point { ..hanging.home(), y: hanging.home().y + 58.0 }
-  live grip = Point {
-    x: hanging.center().x - @head.x + 19.0,
-    y: hanging.center().y - @head.y + 13.0,
-  }
-
-  live wrist = if is_holding { @grip } else { Point { x: 19.0, y: 54.0 } }
-  live elbow = if is_holding { Point { x: 62.0, y: 8.0 } } else { Point { x: 42.0, y: 42.0 } }
+  live head = figures.student_head(hanging)
+  live arm = figures.arm(hanging, is_holding)
+  live wrist = @arm.wrist
 
   <g id="student" transform="translate({@head.text()})">
     <Books top={89.0} bottom={floor - @head.y}/>
-    <path class="sleeves" d="M -14 31 Q -42 42 -19 54 M 14 31 Q {@elbow.text()} {@wrist.text()}"/>
+    <path
+      class="sleeves"
+      d="M -14 31 Q -42 42 -19 54 M {shoulder.text()} Q {@arm.elbow.text()} {@wrist.text()}"
+    />
     <Body look={student}/>
     <circle cx="-19" cy="54" r="5" fill={student.skin}/>
     <circle cx={@wrist.x} cy={@wrist.y} r={if is_holding { 9 } else { 5 }} fill={student.skin}/>

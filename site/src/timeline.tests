@@ -188,11 +188,11 @@ test "going back ends a drag, and lets go at the present and not in the past" {
 test "on the stage, pressing the one she's aiming for drops nothing, and dragging them does" {
   tab = open_swayed_page(3.0)
   tab.type("Time", "1.0")
-  point(tab, 406.0, 500.0)
+  point(tab, 406.0, 320.0)
   tab.pointer_down()
-  point(tab, 406.0, 504.0)
+  point(tab, 406.0, 324.0)
   expect is_looking_back(tab)
-  point(tab, 406.0, 461.0)
+  point(tab, 406.0, 281.0)
   expect ends(tab) == [0.0, 1.0] and readings(tab)[0].starts_with("45 cm")
 }
 
