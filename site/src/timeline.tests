@@ -404,3 +404,43 @@ test "memory doesn't grow once the slider is full" {
   // A minute's scenes take some 300 KB.
   expect clock(tab) > 200.0 and sizes[1] - sizes[0] < 30_000
 }
+
+// Sways at Edith's rhythm, and goes on for `into` after the clock has reached `seconds`.
+fn open_within_a_tenth(seconds: F64, into: Duration) -> BrowserTab {
+  tab = open_page()
+  tab.click("Sway at Edith’s rhythm")
+  run_until(tab, seconds - 0.2)
+  tab.set_frame_rate(100)
+  run_until(tab, seconds)
+  wait(into)
+  tab.set_frame_rate(10)
+  tab
+}
+
+fn play_on_and_return(tab: BrowserTab, seconds: F64) {
+  tab.click("Play")
+  wait(3s)
+  tab.type("Time", seconds.to_fixed(1))
+}
+
+test "two changes made in a pause are both there when she goes back to its time" {
+  set_time_limit(2m)
+  tab = open_within_a_tenth(5.0, 50ms)
+  if each(true, false) {
+    tab.click("Pause")
+  } else {
+    tab.type("Time", "4.0")
+    tab.type("Time", "{ends(tab)[1]}")
+  }
+
+  noted = clock(tab)
+  tab.type("Tightness", "2")
+  play_on_and_return(tab, noted)
+  expect tab.value("Tightness") == "2"
+  tab.type("Time", (noted - 0.1).to_fixed(1))
+  expect tab.value("Tightness") == "6"
+  tab.type("Time", "{noted}")
+  tab.type("Edith’s chain", "56")
+  play_on_and_return(tab, noted)
+  expect tab.value("Tightness") == "2" and tab.value("Edith’s chain") == "56"
+}
