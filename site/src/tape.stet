@@ -79,6 +79,9 @@ pub fn Tape.present(self) -> read Scene {
 // This tenth stands for the present itself, which may be a few ticks later.
 pub fn Tape.last_tenth(self) -> Int { tenth_before(@present().time) }
 
+// Whether the moment that's shown is the one that going to its time on the clock would give.
+pub fn Tape.is_on_a_tenth(self) -> Bool { @shown.time % ticks_a_tenth == 0 }
+
 // She may be looking at another moment, but she can still reach all that she could.
 pub spec fn Tape.has_lost_nothing_of(self, earlier: Tape) -> Bool {
   identical(@past, earlier.past)

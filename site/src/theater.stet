@@ -24,6 +24,9 @@ pub var tape = opening_show()
 pub var speed = Speed.normal
 pub var is_paused = false
 
+// A change made in a pause belongs to the time that the clock shows, however the pause came about.
+tested claim if @is_paused { @tape.is_on_a_tenth() }
+
 pub live running = @tape.shown.show
 pub live motion = @tape.shown.motion
 pub live chosen = @tape.shown.chosen
@@ -67,12 +70,14 @@ pub fn set_speed(next: Speed) {
 
 pub fn set_paused(next: Bool) {
   claim identical(@tape, old @tape)
+  claim if @is_paused { @tape.is_on_a_tenth() }
 
   @is_paused = next
 }
 
 pub fn go_to(tenth: Int) {
   claim @tape.has_lost_nothing_of(old @tape) and @is_paused
+  claim @tape.is_on_a_tenth()
 
   @tape.go_to(tenth)
   @is_paused = true

@@ -444,3 +444,38 @@ test "two changes made in a pause are both there when she goes back to its time"
   play_on_and_return(tab, noted)
   expect tab.value("Tightness") == "2" and tab.value("Edith’s chain") == "56"
 }
+
+type Stop = button | key | right_end | in_a_replay | at_a_replays_end
+
+test "however a pause begins, it keeps what she had just done, and its time keeps what she does" {
+  set_time_limit(3m)
+  tab = open_within_a_tenth(1.0, each(20ms, 80ms))
+  tab.set_frame_rate(100)
+  tab.type("Her own chain", "50")
+  match each(Stop.button, :key, :right_end, :in_a_replay, :at_a_replays_end) {
+    :button => tab.click("Pause")
+    :key => tab.press_in(css("#stage"), "p")
+    :right_end => {
+      tab.type("Time", "0.5")
+      tab.type("Time", "1.0")
+    }
+    replay => {
+      if replay == :in_a_replay { wait(500ms) }
+      tab.type("Time", "0.9")
+      tab.click("Play")
+      wait(if replay == :in_a_replay { 250ms } else { 110ms })
+      tab.click("Pause")
+    }
+  }
+
+  expect readings(tab)[2].starts_with("50 cm") and pace(tab) == "Paused at Normal"
+  for (control, value) in [("Tightness", "2"), ("Aim for", "Ada"), ("Steady sway", "70")] {
+    tab.type(control, value)
+  }
+
+  (noted, seen) = (clock(tab), moment(tab))
+  tab.click("Play")
+  wait(300ms)
+  tab.type("Time", "{noted}")
+  expect moment(tab) == seen
+}
