@@ -1,7 +1,7 @@
 // The controls beside the stage.
 import icons { Icon }
 import ./cast { Volunteer }
-import ./chain { longest, shortest }
+import ./chain { Length, longest, shortest }
 import ./cord { Knot, Tension, middle, tightest }
 import ./experiments { Experiment }
 import ./looks
@@ -136,12 +136,18 @@ view Sleepers() {
 
 view ChainSlider(label: Str, knot: Knot) {
   // The slider changes its own chain, and never moves her hand or starts a new show.
-  claim before Show.set_length(_, changed, _) { changed == knot }
   claim never uses Show.set_grip
-  claim before Show.new() { false }
+  claim never uses Show.new except [theater.opening_show]
+  claim never uses Show.set_length except [slide]
 
   live length = theater.running.cord.watches[knot].length
   live reading = "{@length} cm, prefers {chain.rhythm(@length)} swings a minute"
+
+  fn slide(to: Length) {
+    claim theater.tape.shown.show.differs_only_in_chain(old theater.tape.shown.show, knot)
+
+    theater.set_length(knot, to)
+  }
 
   <Setting label={label} reading={@reading} is_stacked={true}>
     <Slider
@@ -150,7 +156,7 @@ view ChainSlider(label: Str, knot: Knot) {
       min={shortest}
       max={longest}
       level={@length}
-      on.slide={theater.set_length(knot, value)}
+      on.slide={slide(value)}
     />
   </Setting>
 }
