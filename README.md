@@ -139,10 +139,23 @@ same motion, predictions and nods. Slow is a quarter of Normal, and Fast is four
 controls work during a pause, but nothing swings or counts.
 
 - Proved, in tape.stet, theater.stet and gestures.stet: what a tick does depends only on the moment
-  before it, and never on the speed or a pause. "Pause" and the speed buttons change no watch, chain
-  or count.
-- Only tested: the three rates, that a pause stops the ticks, and that those buttons keep a steady
+  before it, and never on the speed or a pause. "Play" and the speed buttons change no watch, chain
+  or count, and nor does "Pause" on a whole tenth.
+- Only tested: the three rates, that a pause stops the ticks, and that the speed buttons keep a steady
   sway and lose none of the past.
+
+**A change made in a pause belongs to the time that the clock shows,** so going back to that time
+shows it. As a pause begins, the show runs on to the next whole tenth, unless it's on one. That goes
+for the button, for P, for a replay and for the right end of "Time". So a pause at "5.0 s" usually
+reads "5.1 s". It never undoes a change or a nod. A change made while it's playing takes effect at
+once, and first shows at the next whole tenth when she goes back.
+
+- Proved, in tape.stet and theater.stet: pausing, or moving "Time", stops on the very tick that going
+  back to the clock's time gives, and a change takes no time. Running on takes under a tenth, and
+  keeps the past, her chains, tightness, aim and hold, the experiment, the sleepers and their marks,
+  apart from what turns two minutes old.
+- Only tested: that the show stays on that tick for as long as it's paused, which the tests check
+  after every event, and that "Pause" loses nothing when it also ends a drag of the gold watch.
 
 **Her own hand needs real time.** Taking or leading the gold watch, by pointer or key, plays at
 Normal. Pausing, going back or leaving Normal ends a drag of the gold watch, and lets go. In a
@@ -160,9 +173,10 @@ sleeper is woken, since she can still go back to it, so a person may have severa
 
 - Proved, in tape.stet and theater.stet: each tick that she looks back at or replays is just as it
   was, with the changes made at that tick. Going to a tenth gives its first tick, and going to the
-  right end gives the present. Looking and replaying lose none of the past, the present or the marks.
-  As the show runs, only moments over two minutes old are lost. It keeps at most one copy of the
-  stage for each tick of the last 121 seconds, and no mark from outside the slider's span.
+  right end gives the present, which then runs on as for any pause. Looking and replaying lose none
+  of the past, the present or the marks. As the show runs, only moments over two minutes old are
+  lost. It keeps at most one copy of the stage for each tick of the last 121 seconds, and no mark
+  from outside the slider's span.
 - Only tested: that the slider goes to the time she picks and does nothing else, that each nod gets a
   mark and keeps it as time passes, that the page draws the right moment, and its memory in a
   browser. Measured by hand, that levels off at 4.5 MB, or at 29 MB if she drags without a break.
@@ -203,9 +217,8 @@ for the widest swing that's been found. This is only tested.
 
 **What the proofs leave out:**
 
-- The rules of time are proved of ticks, and not of the tenths that the clock shows. A pause can fall
-  on any tick, so a change made in a pause at "5.0 s" usually first shows at 5.1 when she goes back.
-  Two such changes at "5.0 s", in two runs, can also give different nods. REVIEWS.md has this as a bug.
+- The rules of time are proved of ticks. A change made while it's playing can fall on any tick of a
+  tenth, so two such changes at "5.0 s", in two runs, can give different nods.
 - The motion itself is only tested. So is the rest of the page: that its controls call these rules
   with the right values, and that its words and drawings show their answers.
 - The proofs suppose that nothing panics, which is only tested. No rule is left to a check at run

@@ -192,7 +192,14 @@ fn end_sway() {
 }
 
 pub fn toggle_pause() {
-  claim theater.tape.shown.show.differs_only_in_grip(old theater.tape.shown.show)
+  claim if old theater.is_paused or (old theater.tape).is_on_a_tenth() {
+    theater.tape.shown.show.differs_only_in_grip(old theater.tape.shown.show)
+  }
+
+  // Apart from ending a drag of the gold watch, it only lets the tenth run out.
+  claim if every _, drag in old @drags { drag is not :swaying } {
+    theater.tape.has_at_most_run_on_from(old theater.tape)
+  }
 
   if not theater.is_paused { end_sway() }
   theater.set_paused(not theater.is_paused)
@@ -217,7 +224,10 @@ pub fn press_key(event: KeyEvent) {
 
 // Returns false if the stage has no use for this key. The digits 1 to 9 span the hand's reach.
 fn obey_key(key: Str, is_repeat: Bool) -> Bool {
-  claim theater.tape.shown.show.differs_only_in_grip(old theater.tape.shown.show)
+  // P may let the tenth run out, as `toggle_pause` says.
+  claim if key is not "p" | "P" or old theater.is_paused or (old theater.tape).is_on_a_tenth() {
+    theater.tape.shown.show.differs_only_in_grip(old theater.tape.shown.show)
+  }
 
   match key {
     "ArrowLeft" => theater.lead(-steady_width)

@@ -365,10 +365,14 @@ test "while she's looking back, a press still counts on a watch, a name or any p
   tab = open_page()
   tab.resize(each(1280, 390), 800)
   for (selector, across, down, taken) in [
-    ("#watch-ada .case", 0.5, 0.5, "ada"), ("#plate-cora text", 0.0, 0.5, "cora"),
-    ("#sitter-basil .head", 1.0, 0.5, "basil"), ("#sitter-hugo .shoes", 0.0, 1.0, "hugo"),
-    ("#watch-own .case", 0.5, 0.5, "own"), ("#student .head", 0.5, 0.5, "own"),
-    ("#student > circle:last-of-type", 0.8, 0.8, "own"), ("#student .shoes", 1.0, 1.0, "own"),
+    ("#watch-ada .case", 0.5, 0.5, "ada"),
+    ("#plate-cora text", 0.0, 0.5, "cora"),
+    ("#sitter-basil .head", 1.0, 0.5, "basil"),
+    ("#sitter-hugo .shoes", 0.0, 1.0, "hugo"),
+    ("#watch-own .case", 0.5, 0.5, "own"),
+    ("#student .head", 0.5, 0.5, "own"),
+    ("#student > circle:last-of-type", 0.8, 0.8, "own"),
+    ("#student .shoes", 1.0, 1.0, "own"),
   ] {
     tab.click("Start over")
     tab.click("Sway at Edith’s rhythm")

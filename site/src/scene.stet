@@ -36,6 +36,15 @@ pub type Scene {
 
 pub fn Scene.new() -> Scene { Scene { show: Show() } }
 
+// Her settings, her aim and her hold are as they were, and whoever was asleep still is.
+pub spec fn Scene.carries_on_from(self, earlier: Scene) -> Bool {
+  @show.has_settings_of(earlier.show)
+    and identical(@show.hand.grip, earlier.show.hand.grip)
+    and @chosen == earlier.chosen
+    and @experiment == earlier.experiment
+    and earlier.show.nods.is_prefix_of(@show.nods)
+}
+
 // While the clock waits, the ring goes on inviting her and nothing else moves.
 pub fn Scene.move_ring(edit self) {
   claim identical(self, Scene { ..old self, guide_phase: @guide_phase })
@@ -48,7 +57,7 @@ pub fn Scene.step(edit self) {
 
   // A tick of the clock is one tick of the show.
   claim @time == old @time + 1 and not @is_waiting
-  claim @show.has_settings_of(old @show)
+  claim @carries_on_from(old self)
   claim identical(@show.hand.path, (old @show).hand.path + [@show.hand.offset])
   claim every who: Volunteer {
     offset = @show.cord.watches[who.knot].offset

@@ -90,6 +90,18 @@ pub spec fn Tape.has_lost_nothing_of(self, earlier: Tape) -> Bool {
     and @first_tenth == earlier.first_tenth
 }
 
+// The present may have run on to the end of its tenth, but nothing that had happened is undone.
+pub spec fn Tape.has_at_most_run_on_from(self, earlier: Tape) -> Bool {
+  was = earlier.past.size
+  @has_lost_nothing_of(earlier)
+    or (was < @past.size <= (was + ticks_a_tenth - 1) / ticks_a_tenth * ticks_a_tenth
+      and identical(@past[..was], earlier.past)
+      and identical(@past[was], earlier.present())
+      and @present().carries_on_from(earlier.present())
+      and @first_tenth == max(earlier.first_tenth, @past.size / ticks_a_tenth - 1200)
+      and every nod in earlier.nods { @nods.has(nod) or tenth_after(nod.time) < @first_tenth })
+}
+
 // All before the moment that she was looking at is as it was, and as far within reach.
 pub spec fn Tape.keeps_the_past_of(self, earlier: Tape) -> Bool {
   time = earlier.shown.time
@@ -123,6 +135,21 @@ pub fn Tape.advance(edit self) {
     replay(edit @shown, @stills)
   } else {
     @return_to_present()
+  }
+}
+
+// Time can go only to a whole tenth, so a pause runs on to the next one.
+pub fn Tape.finish_tenth(edit self) {
+  claim @is_on_a_tenth() and 0 <= @shown.time - old @shown.time < ticks_a_tenth
+  claim if (old self).is_on_a_tenth() { identical(self, old self) }
+  claim @has_at_most_run_on_from(old self)
+
+  while not @is_on_a_tenth() {
+    invariant old @shown.time <= @shown.time <= tenth_after(old @shown.time) * ticks_a_tenth
+    invariant if (old self).is_on_a_tenth() { identical(self, old self) }
+    invariant @has_at_most_run_on_from(old self)
+
+    @advance()
   }
 }
 

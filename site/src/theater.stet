@@ -69,17 +69,21 @@ pub fn set_speed(next: Speed) {
 }
 
 pub fn set_paused(next: Bool) {
-  claim identical(@tape, old @tape)
+  claim @is_paused == next and @tape.has_at_most_run_on_from(old @tape)
   claim if @is_paused { @tape.is_on_a_tenth() }
+  claim if not next or (old @tape).is_on_a_tenth() { identical(@tape, old @tape) }
 
+  if next { @tape.finish_tenth() }
   @is_paused = next
 }
 
 pub fn go_to(tenth: Int) {
-  claim @tape.has_lost_nothing_of(old @tape) and @is_paused
+  claim @tape.has_at_most_run_on_from(old @tape) and @is_paused
+  claim if @tape.is_looking_back() { @tape.has_lost_nothing_of(old @tape) }
   claim @tape.is_on_a_tenth()
 
   @tape.go_to(tenth)
+  @tape.finish_tenth()
   @is_paused = true
 }
 

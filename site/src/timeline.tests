@@ -237,15 +237,15 @@ test "the slider reaches the present from a replay that's paused in the same ten
   tab.click("Play")
   run_until(tab, 2.5)
   wait(200ms)
-  tab.click("Pause")
-  (left, present) = (clock(tab), moment(tab))
+  tab.type("Her own chain", "50")
   tab.type("Time", "2.3")
   tab.click("Play")
-  run_until(tab, left)
+  run_until(tab, 2.5)
   tab.click("Pause")
-  expect clock(tab) == left and is_looking_back(tab)
+  expect clock(tab) == 2.5 and is_looking_back(tab) and tab.value("Her own chain") == "41"
   tab.press_in("Time", "end")
-  expect moment(tab) == present and not is_looking_back(tab)
+  expect clock(tab) == 2.6 and not is_looking_back(tab) and tab.value("Her own chain") == "50"
+  expect ends(tab) == [0.0, 2.6] and tab.value("Time") == "2.6"
 }
 
 test "a mark has its sleeper's color, and points to their time until that leaves the slider" {
@@ -333,7 +333,6 @@ test "each moment is just as it first was, both before a replay and after it" {
   for (control, value) in [
     ("Tightness", "1"), ("Aim for", "Ada"), ("Ada’s chain", "73"), ("Steady sway", "70"),
   ] {
-    // A change at a whole tenth needs her to be at one.
     wait(2s)
     tab.type("Time", (clock(tab) - 1.0).to_fixed(1))
     tab.type(control, value)
@@ -478,4 +477,32 @@ test "however a pause begins, it keeps what she had just done, and its time keep
   wait(300ms)
   tab.type("Time", "{noted}")
   expect moment(tab) == seen
+}
+
+test "a looser cord at 10.0 s gives the same nods, however she came to be paused there" {
+  set_time_limit(3m)
+  pressed = each(some(10ms), some(80ms), none)
+  tab = open_within_a_tenth(9.9, pressed else 30ms)
+  if pressed is none {
+    run_until(tab, 30.0)
+    tab.type("Time", "10.0")
+  } else {
+    tab.click("Pause")
+  }
+
+  expect clock(tab) == 10.0
+  tab.type("Tightness", "2")
+  tab.click("Fast")
+  tab.click("Play")
+  run_until(tab, 25.0)
+  expect so_far(tab) == "So far: Edith (18.3 s) and Ada (20.3 s)."
+}
+
+test "a pause keeps a nod from earlier in its tenth" {
+  set_time_limit(2m)
+  tab = open_within_a_tenth(19.7, 0ms)
+  tab.set_frame_rate(100)
+  expect becomes_true(100ms, () => sleepers(tab) == [:edith])
+  tab.click("Pause")
+  expect clock(tab) == 19.8 and so_far(tab) == "So far: Edith (19.8 s)." and marks(tab) == ["E"]
 }
