@@ -1,6 +1,8 @@
 import test_tabs { BrowserTab, css, wait }
 import ./cast { Volunteer }
-import ./helpers { lean, numbers, open_page, run_until, sleepers, sway }
+import ./helpers {
+  is_looking_back, lean, numbers, open_page, open_phone, run_trial, run_until, sleepers, sway,
+}
 
 with test_tabs
 
@@ -147,6 +149,19 @@ test "on a phone, the prediction, the clock and Pause stay in view while the pan
     tab.focus(control)
     expect_in_view(tab, pinned + [control])
   }
+}
+
+test "on a phone, the warning is in view beside Tightness, and nothing moves as it goes" {
+  set_time_limit(2m)
+  tab = open_phone()
+  run_trial(tab)
+  tab.focus("Tightness")
+  parts: List<Text> = [css("#stage"), css("#prediction"), css("#clock"), "Play", "Tightness"]
+  expect is_looking_back(tab)
+  expect_in_view(tab, parts + [css("#looking-back")])
+  at_first = parts.map(part => tab.bounding_box(part))
+  tab.type("Tightness", "2")
+  expect not is_looking_back(tab) and parts.map(part => tab.bounding_box(part)) == at_first
 }
 
 test "neither the sleepers' times nor looking back moves a slider" {
