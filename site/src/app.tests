@@ -164,6 +164,32 @@ test "on a phone, the warning is in view beside Tightness, and nothing moves as 
   expect not is_looking_back(tab) and parts.map(part => tab.bounding_box(part)) == at_first
 }
 
+test "wherever the stage stays in view the warning does too, and it never covers or moves anything" {
+  set_time_limit(4m)
+  parts = css("#stage, #prediction, #clock, button, input, select")
+  tab = open_page()
+  tab.click("Sway at Edith’s rhythm")
+  wait(1s)
+  tab.click("Pause")
+  for (width, height) in [(320, 640), (380, 640), (479, 640), (479, 639), (699, 800), (700, 800)] {
+    tab.resize(width, height)
+    tab.type("Time", "1.0")
+    at_first = tab.bounding_boxes(parts)
+    tab.type("Time", "0.5")
+    warning = tab.bounding_box(css("#looking-back"))
+    expect tab.bounding_boxes(parts) == at_first and not at_first.any(box => box.overlaps(warning))
+    for control in ["Wake everyone", "Tightness", "Edith’s chain", "Aim for", "Time"] {
+      tab.focus(control)
+      now = tab.bounding_box(css("#looking-back"))
+      expect not now.overlaps(tab.bounding_box(control))
+      if width < 480 and height >= 640 {
+        expect tab.bounding_box(css("#stage")).y >= 0.0
+        expect now.y >= 0.0 and now.y + now.height <= F64(height)
+      }
+    }
+  }
+}
+
 test "neither the sleepers' times nor looking back moves a slider" {
   set_time_limit(2m)
   tab = open_page()
