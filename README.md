@@ -207,7 +207,9 @@ slider it starts on. The mouse and the keys set a slider at once. This is only t
 
 **The stage, the prediction and the bar all show at 1280 by 800,** and so does the whole panel as
 the page opens. No control moves when "Wake Edith" becomes usable. On a phone the stage, the
-prediction, the clock and "Pause" stay in view while the panel is used. This is only tested.
+prediction, the clock, "Pause" and the warning that she's looking back stay in view while the panel
+is used. The warning has a line of its own, so it covers nothing, and nothing moves as it comes or
+goes. This is only tested.
 
 **The predicted pin and its letter always show whole.** It goes to the top of its stack, and in front.
 Other pins in a tall stack may overlap. This is only tested.
@@ -239,8 +241,7 @@ for the widest swing that's been found. This is only tested.
 - What has slipped off the slider's left end is gone. So after a change at an earlier moment, the
   slider covers less than two minutes until the show has caught up.
 - More than 17 marks share the slider evenly, and may overlap. Their stems still point to their times.
-- On a phone the slider and its warning scroll away under the stage. In a window under 640 high,
-  nothing stays in view.
+- On a phone, "Time" scrolls away under the stage. In a window under 640 high, nothing stays in view.
 
 ## The model
 

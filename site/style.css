@@ -22,5 +22,5 @@ small { color: var(--dim); font: 0.78rem / 1.35 var(--font-sans); }
 
 /* A control that takes the focus mustn't end up under a phone's sticky stage. */
 @media (max-width: 479px) and (min-height: 640px) {
-  html { scroll-padding-block: calc(76vw + 8rem) 0.5rem; }
+  html { scroll-padding-block: calc(76vw + 10rem) 0.5rem; }
 }

@@ -22,6 +22,7 @@ header p { margin: 0; color: var(--dim); font: italic 1.1rem var(--font-heading)
     "caption caption"
     "stage stage"
     "transport timeline"
+    "transport note"
     "strip strip"
     "prediction prediction" / auto minmax(0, 1fr);
   align-content: start;

@@ -11,7 +11,7 @@ import ./stage { Stage }
 import ./strip { Prediction, Strip }
 import ./tape { Tape }
 import ./theater
-import ./timeline { Timeline }
+import ./timeline { Timeline, Warning }
 import ./transport { Transport }
 
 // These say which parts of the page may change or reset the show, and cover handlers that are added
@@ -72,6 +72,7 @@ view Page() {
         <Stage plan={@plan}/>
         <Transport/>
         <Prediction/>
+        <Warning/>
       </div>
       <Timeline/>
       <Strip plan={@plan}/>

@@ -1,12 +1,21 @@
-.timeline { grid-area: timeline; display: grid; padding: 0.2rem 0.9rem; }
+.timeline { grid-area: timeline; display: grid; padding: 0.2rem 0.9rem 0; }
 input { width: 100%; margin: 0; accent-color: var(--gold); }
 
-small { line-height: 1rem; text-align: center; }
+/* The warning goes as she makes a change, and mustn't move the slider that she's making it with. */
+small {
+  grid-area: note;
+  display: block;
+  box-sizing: content-box;
+  min-height: 1lh;
+  padding-bottom: 0.2rem;
+  line-height: 1rem;
+  text-align: center;
+}
+
 #looking-back { color: var(--gold); }
 
-/* The warning goes as she makes a change, and mustn't move the slider that she's making it with. */
 @media (max-width: 379px) {
-  small { min-height: 2lh; }
+  #looking-back { min-height: 2lh; }
 }
 
 /* The middle of the slider's thumb stops short of each end by half its width. */

@@ -34,13 +34,17 @@ pub view Timeline() {
       disabled={@first == @last and not @is_looking_back}
       on.slide={gestures.go_to(value)}
     />
-    <small>
-      if not @is_looking_back { "Time, for up to two minutes back" }
-      <span id="looking-back" role="status">
-        if @is_looking_back { "Looking back. A change here replaces what came after." }
-      </span>
-    </small>
   </div>
+  <small>
+    if not @is_looking_back { "Time, for up to two minutes back" }
+  </small>
+}
+
+// This stays with the stage on a phone. On a wide screen it takes the place of the slider's note.
+pub view Warning() {
+  <small id="looking-back" role="status">
+    if theater.tape.is_looking_back() { "Looking back. A change here replaces what came after." }
+  </small>
 }
 
 // Marks that would cover each other stand side by side, and each one's stem points to its time.
