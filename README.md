@@ -134,9 +134,9 @@ past. The first two keep the speed and any pause, and "Start over" plays at Norm
   The compiler checks that no other control starts the past afresh.
 - Only tested: the words, and that the clock and the list each use the right rounding.
 
-**Speed and pauses never change what happens.** The same actions at the same clock times give the
-same motion, predictions and nods. Slow is a quarter of Normal, and Fast is four times it. Her
-controls work during a pause, but nothing swings or counts.
+**Speed and pauses never change what happens.** The same actions at the same ticks give the same
+motion, predictions and nods, and in a pause the clock's time names the tick. Slow is a quarter of
+Normal, and Fast is four times it. Her controls work during a pause, but nothing swings or counts.
 
 - Proved, in tape.stet, theater.stet and gestures.stet: what a tick does depends only on the moment
   before it, and never on the speed or a pause. "Play" and the speed buttons change no watch, chain
@@ -205,11 +205,11 @@ column. Every letter of a name aims for that person.
 than 15 pixels, and from then on the page doesn't scroll. A swipe or a tap changes nothing, whichever
 slider it starts on. The mouse and the keys set a slider at once. This is only tested.
 
-**The stage, the prediction and the bar all show at 1280 by 800,** and so does the whole panel as
-the page opens. No control moves when "Wake Edith" becomes usable. On a phone the stage, the
-prediction, the clock, "Pause" and the warning that she's looking back stay in view while the panel
-is used. The warning has a line of its own, so it covers nothing, and nothing moves as it comes or
-goes. This is only tested.
+**The stage, the prediction and the bar all show at 1280 by 800,** and with a mouse so does the
+whole panel as the page opens. No control moves when "Wake Edith" becomes usable. On a phone the
+stage, the prediction, the clock, "Pause" and the warning that she's looking back stay in view while
+the panel is used. The warning has a line of its own, so it covers nothing, and nothing moves as it
+comes or goes. This is only tested.
 
 **The predicted pin and its letter always show whole.** It goes to the top of its stack, and in front.
 Other pins in a tall stack may overlap. This is only tested.
@@ -231,9 +231,10 @@ for the widest swing that's been found. This is only tested.
 
 ## Limits
 
-- A real sway that's slower than 40 swings a minute counts as drifting, and predicts nobody either.
-- As a slow sway fades from the record, its peak can slide down through 40 to 62. So after she lets
-  go, Jonah may still be named for about a second.
+- A smooth sway that's slower than 40 swings a minute counts as drifting, and predicts nobody either.
+  But very slow arrow presses, at 12 to 15 a minute, can name Jonah for a second or so after each.
+- As a sway fades from the record, its peak can slide to another rhythm. So after she lets go, a wrong
+  name, often Jonah's, can last some four seconds.
 - The prediction says who matches best, and not that the sway is strong enough. On a very tight cord
   that person may stay awake.
 - A reload, an experiment and "Start over" each give a fresh stage. Her chains and the cord's tension
@@ -241,6 +242,7 @@ for the widest swing that's been found. This is only tested.
 - What has slipped off the slider's left end is gone. So after a change at an earlier moment, the
   slider covers less than two minutes until the show has caught up.
 - More than 17 marks share the slider evenly, and may overlap. Their stems still point to their times.
+- A touch screen of 1280 by 800 has larger controls, and cuts off the foot of the panel's chart.
 - On a phone, "Time" scrolls away under the stage. In a window under 640 high, nothing stays in view.
 
 ## The model
