@@ -198,12 +198,13 @@ student's books are nobody. In the present, a press on those or on the curtain g
 column. Every letter of a name aims for that person.
 
 - Proved, in gestures.stet: a press that's found to be on nobody changes no moment, pause or speed,
-  and starts no drag. A pointer that has no drag changes nothing as it moves or lifts.
+  and starts no drag. A pointer that has no drag changes no moment as it moves or lifts.
 - Only tested: finding who's under a press, and the focus.
 
 **Scrolling never changes the show.** A finger sets a slider only once it has gone sideways by more
-than 15 pixels, and from then on the page doesn't scroll. A swipe or a tap changes nothing, whichever
-slider it starts on. The mouse and the keys set a slider at once. This is only tested.
+than 15 pixels, and from then on the page doesn't scroll. A swipe that scrolls changes nothing,
+whichever slider it starts on, and nor does a tap. The mouse and the keys set a slider at once. This
+is only tested.
 
 **The stage, the prediction and the bar all show at 1280 by 800,** and with a mouse so does the
 whole panel as the page opens. No control moves when "Wake Edith" becomes usable. On a phone the
