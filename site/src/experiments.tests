@@ -33,6 +33,7 @@ test "two rhythms put two people to sleep, and the stronger one is predicted" {
 }
 
 test "with every chain alike, nobody is safe" {
+  set_time_limit(2m)
   tab = open_page()
   tab.click("All alike")
   expect becomes_true(30s, () => tab.texts(css("#tally")) == ["12 of 12 asleep"])
