@@ -3,6 +3,7 @@ import ./cast { Volunteer }
 import ./helpers {
   is_looking_back, lean, numbers, open_page, open_phone, run_trial, run_until, sleepers, sway,
 }
+import ./pointers { gold_watch, move_to, press_down }
 
 with test_tabs
 
@@ -87,8 +88,8 @@ test "the page fits a phone, where a finger sways the watch" {
   tab = open_page()
   tab.resize(360, 740)
   expect not tab.overflows_horizontally(css("html"))
-  tab.finger_down(css("#stage"), 420.0, 190.0)
-  tab.finger_move(css("#stage"), 451.0, 190.0)
+  press_down(tab, gold_watch(tab), :finger)
+  move_to(tab, gold_watch(tab, right: 10.0), :finger)
   wait(1s)
   expect lean(tab, "own").is_near(14.0, 1.0)
 }

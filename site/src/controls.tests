@@ -1,9 +1,10 @@
 import test_tabs { BrowserTab, becomes_true, css, wait }
 import ./cast { Volunteer }
 import ./helpers {
-  all_but_chain, clock, drop, ends, expect_trial_kept, grab, lean, moment, numbers, open_busy_page,
-  open_page, open_phone, pace, point, readings, run_trial, run_until, sleepers, so_far,
+  all_but_chain, clock, drop, ends, expect_trial_kept, lean, moment, numbers, open_busy_page,
+  open_page, open_phone, pace, readings, run_trial, run_until, sleepers, so_far,
 }
+import ./pointers { curtain_by, face_of, gold_watch, move_to, press_at, press_down }
 
 with test_tabs
 
@@ -79,14 +80,14 @@ test "a finger on Edith's slider leaves Ada's chain alone, when another finger c
   tab = open_page()
   tab.finger_down("Edith’s chain", 120.0, 8.0)
   slide_to(tab, 1.0)
-  tab.finger_down(css("#stage"), 78.0, 500.0, finger: 2)
-  tab.finger_up(finger: 2)
+  press_at(tab, each(face_of(tab, :ada), curtain_by(tab, :ada)), :second_finger)
+  expect tab.value("Aim for") == "ada"
   slide_to(tab, 0.0)
   tab.finger_up()
   expect (drop(tab, "ada"), drop(tab, "edith")) == (63.0, 100.0)
 }
 
-type AimBy = finger | list | experiment | starting_over
+type AimBy = face | curtain | list | experiment | starting_over
 
 test "a stroke of a slider changes no other chain, however her aim changes during it" {
   set_time_limit(2m)
@@ -95,8 +96,9 @@ test "a stroke of a slider changes no other chain, however her aim changes durin
   tab.finger_down("Leon’s chain", 120.0, 8.0)
   slide_to(tab, 1.0)
   expect drop(tab, "leon") == 100.0
-  match each(AimBy.finger, :list, :experiment, :starting_over) {
-    :finger => tab.finger_down(css("#stage"), 78.0, 500.0, finger: 2)
+  match each(AimBy.face, :curtain, :list, :experiment, :starting_over) {
+    :face => press_down(tab, face_of(tab, :ada), :second_finger)
+    :curtain => press_down(tab, curtain_by(tab, :ada), :second_finger)
     :list => tab.type("Aim for", "Cora")
     :experiment => tab.press_in("All alike", "enter")
     :starting_over => tab.press_in("Start over", "enter")
@@ -286,9 +288,9 @@ test "a drag of the gold watch carries on through a waking" {
   tab.click("Fast")
   tab.click("Sway at Edith’s rhythm")
   run_until(tab, 21.0)
-  grab(tab)
+  press_down(tab, gold_watch(tab))
   tab.press_in("Wake Edith", "enter")
-  point(tab, 631.0, 190.0)
+  move_to(tab, gold_watch(tab, right: 10.0))
   wait(1s)
   expect sleepers(tab).is_empty() and lean(tab, "own") == 14.0
 }

@@ -1,15 +1,10 @@
 import test_tabs { BrowserTab, becomes_true, css, wait }
-import ./helpers { all_but_chain, numbers, open_page, point, readings, sleepers, widest_lean }
+import ./helpers { all_but_chain, open_page, readings, sleepers, widest_lean }
+import ./pointers { face_of, pole_of, press_at }
 
 with test_tabs
 
 fn pressed(tab: BrowserTab) -> List<Text> { tab.texts(css(".experiments [aria-pressed=true]")) }
-
-fn press_volunteer(tab: BrowserTab, who: Volunteer) {
-  point(tab, numbers(tab, "#plate-{who.name}", "transform")[0], 500.0)
-  tab.pointer_down()
-  tab.pointer_up()
-}
 
 test "Iris's watch takes her motion, and hands it back" {
   tab = open_page()
@@ -80,9 +75,12 @@ test "pressing Hugo keeps Two rhythms, and pressing Felix ends it while her hand
   set_time_limit(2m)
   tab = open_page()
   tab.click("Two rhythms")
-  press_volunteer(tab, :hugo)
+  (hugo, felix) =
+    each((face_of(tab, :hugo), face_of(tab, :felix)), (pole_of(tab, :hugo), pole_of(tab, :felix)))
+
+  press_at(tab, hugo)
   expect pressed(tab) == ["Two rhythms"] and tab.has_text(css("#caption"), "This wobble")
-  press_volunteer(tab, :felix)
+  press_at(tab, felix)
   expect pressed(tab).is_empty() and tab.has_text(css("#caption"), "Can you put Felix to sleep?")
   wait(10s)
   expect tab.texts(css(".peak")) == ["70", "125"]

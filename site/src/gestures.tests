@@ -1,35 +1,38 @@
 import test_tabs { BoundingBox, BrowserTab, becomes_true, css, wait }
 import ./cast { Volunteer }
 import ./helpers {
-  all_but_chain, drop, ends, expect_trial_kept, grab, lean, moment, numbers, open_busy_page,
-  open_page, open_phone, pace, point, readings, run_trial, run_until, sleepers, so_far, sway,
-  widest_lean,
+  all_but_chain, drop, ends, expect_trial_kept, lean, moment, numbers, open_busy_page, open_page,
+  open_phone, pace, readings, run_trial, run_until, sleepers, so_far, sway, widest_lean,
+}
+import ./pointers {
+  Pointer, books, curtain_by, drawn, face_of, gold_watch, lift, move_to, pole_of, press_at,
+  press_down, spot_in,
 }
 
 with test_tabs
 
-// 31 units are 10 cm, which on a chain of 41 cm is 14 degrees.
+// On a chain of 41 cm, 10 cm is 14 degrees.
 test "the gold watch follows a drag, and swings freely once it's let go" {
   tab = open_page()
-  grab(tab)
-  point(tab, 631.0, 190.0)
+  press_down(tab, gold_watch(tab))
+  move_to(tab, gold_watch(tab, right: 10.0))
   wait(2s)
   expect lean(tab, "own") == 14.0
-  tab.pointer_up()
+  lift(tab)
   expect becomes_true(1s, () => lean(tab, "own") < -12.0)
 }
 
 test "a pointer that isn't pressed moves nothing" {
   tab = open_page()
-  point(tab, 631.0, 190.0)
+  move_to(tab, gold_watch(tab, right: 10.0))
   wait(1s)
   expect lean(tab, "own") == 0.0
 }
 
 test "a drag off the stage takes the watch only as far as the hand's 22 cm" {
   tab = open_page()
-  grab(tab)
-  point(tab, 1300.0, 190.0)
+  press_down(tab, gold_watch(tab))
+  move_to(tab, gold_watch(tab).moved(700.0, 0.0))
   wait(1s)
   expect lean(tab, "own") == 30.7
 }
@@ -85,9 +88,9 @@ test "wherever a pointer can hold the watch, some key holds it within 3 cm" {
 
 test "a second finger doesn't disturb the first, and an interrupted touch lets go" {
   tab = open_page()
-  tab.finger_down(css("#stage"), 631.0, 190.0)
-  tab.finger_down(css("#stage"), 570.0, 190.0, finger: 2)
-  tab.finger_up(finger: 2)
+  press_down(tab, gold_watch(tab, right: 10.0), :finger)
+  press_down(tab, gold_watch(tab, right: -10.0), :second_finger)
+  lift(tab, :second_finger)
   wait(2s)
   expect (lean(tab, "own") - 14.0).abs() < 0.5
   tab.cancel_touch()
@@ -96,26 +99,27 @@ test "a second finger doesn't disturb the first, and an interrupted touch lets g
 
 test "Space ends a drag, so that the next move doesn't snatch the watch back" {
   tab = open_page()
-  grab(tab)
+  press_down(tab, gold_watch(tab))
   tab.press_in(css("#stage"), "space")
-  point(tab, 631.0, 190.0)
+  move_to(tab, gold_watch(tab, right: 10.0))
   expect tab.is_disabled("Let go")
 }
 
 test "lifting a finger from the watch doesn't stop the steady sway that another has set" {
   tab = open_page()
-  tab.finger_down(css("#stage"), 631.0, 190.0)
+  press_down(tab, gold_watch(tab, right: 10.0), :finger)
   tab.type("Steady sway", "90")
-  tab.finger_up()
+  lift(tab, :finger)
   expect readings(tab)[1] == "90 swings a minute"
 }
 
 test "a pointer that's resting on a volunteer doesn't undo what their slider has set" {
   tab = open_page()
-  point(tab, 78.0, 500.0)
-  tab.pointer_down()
+  ada = each(face_of(tab, :ada), curtain_by(tab, :ada))
+  press_down(tab, ada)
+  expect tab.value("Aim for") == "ada"
   tab.type("Ada’s chain", "30")
-  point(tab, 78.0, 501.0)
+  move_to(tab, ada.moved(0.0, 1.0))
   expect drop(tab, "ada") == 30.0
 }
 
@@ -125,8 +129,9 @@ fn settings(tab: BrowserTab) -> List<Text> {
 
 test "whatever a control does during a drag, a tremor and a release leave it done" {
   set_time_limit(5m)
-  x = each(600.0, 78.0)
   tab = open_page()
+  spot = each(books(tab), face_of(tab, :ada), curtain_by(tab, :ada))
+  is_swaying = spot == books(tab)
   tab.type("Aim for", "Ada")
   buttons = tab.texts(css("button"))
   sliders = ["Ada’s chain", "Steady sway", "Her own chain"]
@@ -140,9 +145,9 @@ test "whatever a control does during a drag, a tremor and a release leave it don
   }
 
   tab.type("Steady sway", "70")
-  tab.finger_down(css("#stage"), x, 500.0)
-  tab.finger_move(css("#stage"), x, 461.0)
-  expect if x == 600.0 { readings(tab)[1] == "off" } else { drop(tab, "ada") == 53.0 }
+  press_down(tab, spot, :finger)
+  move_to(tab, spot.moved(0.0, -39.0), :finger)
+  expect if is_swaying { readings(tab)[1] == "off" } else { drop(tab, "ada") == 53.0 }
   if control < buttons.size {
     tab.press_in(buttons[control], "enter")
   } else {
@@ -150,32 +155,31 @@ test "whatever a control does during a drag, a tremor and a release leave it don
   }
 
   (as_set, was_open) = (settings(tab), tab.is_disabled("Let go"))
-  tab.finger_move(css("#stage"), x + 4.0, 461.0)
+  move_to(tab, spot.moved(4.0, -39.0), :finger)
   expect settings(tab) == as_set and tab.is_disabled("Let go") == was_open
-  tab.finger_up()
+  lift(tab, :finger)
   expect settings(tab) == as_set
 }
 
+// After the first 8 units of a drag, each 3.1 are a centimeter.
 test "a press chooses a volunteer, and a drag changes their chain until it ends" {
   tab = open_page()
-  point(tab, 78.0, 320.0)
-  tab.pointer_down()
-  point(tab, 78.0, 314.0)
+  ada = each(face_of(tab, :ada), curtain_by(tab, :ada))
+  press_down(tab, ada)
+  move_to(tab, ada.moved(0.0, -6.0))
   expect tab.value("Ada’s chain") == "63"
-  point(tab, 300.0, 250.0)
+  move_to(tab, ada.moved(222.0, -70.0))
   expect tab.value("Ada’s chain") == "43"
-  point(tab, 300.0, 10.0)
-  tab.pointer_up()
-  point(tab, 78.0, 400.0)
+  move_to(tab, ada.moved(222.0, -310.0))
+  lift(tab)
+  move_to(tab, ada.moved(0.0, 80.0))
   expect readings(tab)[0] == "18 cm, prefers 141 swings a minute"
 }
 
 test "choosing a volunteer doesn't stop a steady sway" {
   tab = open_page()
   tab.type("Steady sway", "90")
-  point(tab, 78.0, 320.0)
-  tab.pointer_down()
-  tab.pointer_up()
+  press_at(tab, each(face_of(tab, :ada), curtain_by(tab, :ada)))
   expect readings(tab)[..2] == ["63 cm, prefers 75 swings a minute", "90 swings a minute"]
 }
 
@@ -185,14 +189,13 @@ test "dragging a volunteer disturbs no swing, count or sleeper, not even their o
   expect all_but_chain(tab, "ada").has("5")
   for who in [Volunteer.ada, :edith, :leon] {
     at_first = all_but_chain(tab, who.name)
-    x = numbers(tab, "#plate-{who.name}", "transform")[0]
-    point(tab, x, 500.0)
-    tab.pointer_down()
-    point(tab, x, 461.0)
+    pole = pole_of(tab, who)
+    press_down(tab, pole)
+    move_to(tab, pole.moved(0.0, -39.0))
     expect drop(tab, who.name) == F64(who.first_length - 10)
     expect all_but_chain(tab, who.name) == at_first
-    point(tab, x, 500.0)
-    tab.pointer_up()
+    move_to(tab, pole)
+    lift(tab)
     expect all_but_chain(tab, who.name) == at_first
   }
 
@@ -205,13 +208,16 @@ test "dragging a volunteer disturbs no swing, count or sleeper, not even their o
 
 test "two fingers each change their own chain, while a third holds the watch" {
   tab = open_page()
-  tab.finger_down(css("#stage"), 631.0, 190.0)
-  tab.finger_down(css("#stage"), 78.0, 500.0, finger: 2)
-  tab.finger_down(css("#stage"), 1122.0, 500.0, finger: 3)
-  tab.finger_move(css("#stage"), 78.0, 461.0, finger: 2)
-  tab.finger_move(css("#stage"), 1122.0, 570.0, finger: 3)
-  tab.finger_up(finger: 2)
-  tab.finger_up(finger: 3)
+  (ada, leon) =
+    each((face_of(tab, :ada), face_of(tab, :leon)), (curtain_by(tab, :ada), curtain_by(tab, :leon)))
+
+  press_down(tab, gold_watch(tab, right: 10.0), :finger)
+  press_down(tab, ada, :second_finger)
+  press_down(tab, leon, :third_finger)
+  move_to(tab, ada.moved(0.0, -39.0), :second_finger)
+  move_to(tab, leon.moved(0.0, 70.0), :third_finger)
+  lift(tab, :second_finger)
+  lift(tab, :third_finger)
   wait(2s)
   expect (drop(tab, "ada"), drop(tab, "leon")) == (53.0, 68.0)
   expect lean(tab, "own").is_near(14.0, 0.5)
@@ -219,7 +225,7 @@ test "two fingers each change their own chain, while a third holds the watch" {
 
 test "a right click, a browser's shortcut and a stray key do nothing" {
   tab = open_page()
-  point(tab, 78.0, 500.0)
+  move_to(tab, each(face_of(tab, :ada), curtain_by(tab, :ada)))
   tab.right_click(css("#stage"))
   expect tab.value("Aim for") == "edith"
   for key in ["ctrl+left", "a"] {
@@ -240,38 +246,6 @@ test "Space doesn't scroll the page, and Tab still leaves the stage" {
   expect not tab.is_focused(css("#stage"))
 }
 
-type Pointer = finger | mouse
-
-// Where the browser has drawn these things, in the units of the stage's picture.
-fn drawn(tab: BrowserTab, selector: Str) -> List<BoundingBox> {
-  stage = tab.bounding_box(css("#stage"))
-  scale = 620.0 / stage.height
-  tab.bounding_boxes(css(selector)).map(box => BoundingBox {
-    x: (box.x - stage.x) * scale,
-    y: (box.y - stage.y) * scale,
-    width: box.width * scale,
-    height: box.height * scale,
-  })
-}
-
-// `across` and `down` are shares of the box's width and height.
-fn spot_in(box: BoundingBox, across: F64, down: F64) -> Point {
-  Point { x: box.x + box.width * across, y: box.y + box.height * down }
-}
-
-fn press_at(tab: BrowserTab, pointer: Pointer, spot: Point, to: Point? = none) {
-  if pointer == :finger {
-    tab.finger_down(css("#stage"), spot.x, spot.y)
-    if to is some(end) { tab.finger_move(css("#stage"), end.x, end.y) }
-    tab.finger_up()
-  } else {
-    point(tab, spot.x, spot.y)
-    tab.pointer_down()
-    if to is some(end) { point(tab, end.x, end.y) }
-    tab.pointer_up()
-  }
-}
-
 test "the ends of a name don't aim for the neighbor, on a phone or in a narrow window" {
   set_time_limit(3m)
   pointer = each(Pointer.finger, :mouse)
@@ -283,12 +257,12 @@ test "the ends of a name don't aim for the neighbor, on a phone or in a narrow w
   run_until(tab, 20.0)
   tab.type("Time", "5.0")
   for across in [0.08, 0.9] {
-    press_at(tab, pointer, spot_in(drawn(tab, "#plate-jonah text")[0], across, 0.5))
+    press_at(tab, spot_in(drawn(tab, "#plate-jonah text")[0], across, 0.5), pointer)
     expect tab.value("Aim for") == "jonah" and ends(tab) == [0.0, 20.0]
   }
 
   for name in ["basil", "greta"] {
-    press_at(tab, pointer, spot_in(drawn(tab, "#plate-{name} text")[0], 0.93, 0.5))
+    press_at(tab, spot_in(drawn(tab, "#plate-{name} text")[0], 0.93, 0.5), pointer)
     expect tab.value("Aim for") == name
   }
 }
@@ -302,7 +276,7 @@ test "every name aims for its owner, out to the corners of its letters, at every
   names = drawn(tab, "[id^=plate-] text")
   for (across, down) in [(0.0, 0.25), (1.0, 0.25), (0.0, 0.8), (1.0, 0.8)] {
     for seat, who in Volunteer.all {
-      press_at(tab, pointer, spot_in(names[seat], across, down))
+      press_at(tab, spot_in(names[seat], across, down), pointer)
       expect tab.value("Aim for") == who.name
     }
   }
@@ -315,12 +289,13 @@ test "while she's looking back, a press on the curtain only gives the stage the 
   seen = moment(tab)
   corner = Point { x: 1190.0, y: 10.0 }
   word = spot_in(drawn(tab, "#paused")[0], 0.5, 0.5)
-  for spot in [corner, word, Point { x: 147.0, y: 520.0 }] {
-    press_at(tab, :mouse, spot)
+  between_poles = pole_of(tab, :ada).moved(37.0, 20.0)
+  for spot in [corner, word, between_poles, curtain_by(tab, :ada)] {
+    press_at(tab, spot)
     expect_trial_kept(tab)
   }
 
-  press_at(tab, :mouse, corner, to: Point { ..corner, y: 300.0 })
+  press_at(tab, corner, to: Point { ..corner, y: 300.0 })
   expect_trial_kept(tab)
   expect moment(tab) == seen
   tab.press("p")
@@ -328,7 +303,7 @@ test "while she's looking back, a press on the curtain only gives the stage the 
   run_until(tab, 20.0)
   expect so_far(tab) == "So far: Edith (19.8 s)."
   tab.type("Time", "5.0")
-  press_at(tab, :mouse, spot_in(drawn(tab, "#sitter-leon .head")[0], 0.5, 0.5))
+  press_at(tab, spot_in(drawn(tab, "#sitter-leon .head")[0], 0.5, 0.5))
   expect tab.value("Aim for") == "leon" and ends(tab) == [0.0, 5.0]
 }
 
@@ -345,13 +320,13 @@ test "while she's looking back, no press or drag that starts clear of everyone c
   (seen, span, as_set) = (moment(tab), ends(tab), pace(tab))
   figures = drawn(tab, ".watch, .head, .arms, .sleeves, .legs, [id^=plate-]")
   center = numbers(tab, "#stage", "viewBox")[2] / 2.0
-  poles = ["ada", "edith", "jonah"].map(name => numbers(tab, "#plate-{name}", "transform")[0])
+  poles = [Volunteer.ada, :edith, :jonah].map(who => pole_of(tab, who).x)
   var tried = 0
   for x in poles + [15.0, center, center + 55.0, center * 2.0 - 15.0] {
     for y in [20.0, 110.0, 270.0, 430.0, 540.0, 600.0] {
       around = BoundingBox { x: x - 20.0, y: y - 20.0, width: 40.0, height: 40.0 }
       if figures.any(figure => figure.overlaps(around)) { continue }
-      press_at(tab, pointer, Point { x, y }, to: Point { x: poles[0], y: 290.0 })
+      press_at(tab, Point { x, y }, pointer, to: Point { x: poles[0], y: 290.0 })
       expect ends(tab) == span
       tried += 1
     }
@@ -378,7 +353,7 @@ test "while she's looking back, a press still counts on a watch, a name or any p
     tab.click("Sway at Edith’s rhythm")
     wait(600ms)
     tab.type("Time", "0.3")
-    press_at(tab, :mouse, spot_in(drawn(tab, selector)[0], across, down))
+    press_at(tab, spot_in(drawn(tab, selector)[0], across, down))
     expect ends(tab) == [0.0, 0.3]
     if taken == "own" {
       expect pace(tab) == "Playing at Normal" and tab.value("Aim for") == "edith"

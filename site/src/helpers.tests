@@ -18,13 +18,6 @@ pub fn open_phone() -> BrowserTab {
   tab
 }
 
-pub fn point(tab: BrowserTab, x: F64, y: F64) { tab.point_at(css("#stage"), x, y) }
-
-pub fn grab(tab: BrowserTab) {
-  point(tab, 600.0, 190.0)
-  tab.pointer_down()
-}
-
 // Sways the watch by hand, with an arrow key for each swing.
 pub fn sway(tab: BrowserTab, rhythm: Int, seconds: Int) {
   tab.focus(css("#stage"))

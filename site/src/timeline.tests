@@ -1,9 +1,10 @@
 import test_tabs { BrowserTab, becomes_true, css, wait }
 import ./cast { Volunteer }
 import ./helpers {
-  clock, drop, ends, grab, is_looking_back, lean, marks, moment, open_page, pace, point, readings,
-  run_until, sleepers, so_far, sway,
+  clock, drop, ends, is_looking_back, lean, marks, moment, open_page, pace, readings, run_until,
+  sleepers, so_far, sway,
 }
+import ./pointers { face_of, gold_watch, lift, move_to, press_down }
 
 with test_tabs
 
@@ -169,8 +170,8 @@ test "after a change, a hand that was leading stays where it was led" {
 test "going back ends a drag, and lets go at the present and not in the past" {
   set_time_limit(2m)
   tab = open_page()
-  grab(tab)
-  point(tab, 631.0, 190.0)
+  press_down(tab, gold_watch(tab))
+  move_to(tab, gold_watch(tab, right: 10.0))
   wait(2s)
 
   // A steady sway has already taken the watch from this drag, but the past has it led.
@@ -178,8 +179,8 @@ test "going back ends a drag, and lets go at the present and not in the past" {
   if is_steady { tab.type("Steady sway", "90") }
   left = clock(tab)
   tab.type("Time", "1.0")
-  point(tab, 570.0, 190.0)
-  tab.pointer_up()
+  move_to(tab, gold_watch(tab, right: -10.0))
+  lift(tab)
   expect is_looking_back(tab) and lean(tab, "own") == 14.0 and not tab.is_disabled("Let go")
   tab.type("Time", "{left}")
   expect tab.is_disabled("Let go") != is_steady
@@ -188,11 +189,11 @@ test "going back ends a drag, and lets go at the present and not in the past" {
 test "on the stage, pressing the one she's aiming for drops nothing, and dragging them does" {
   tab = open_swayed_page(3.0)
   tab.type("Time", "1.0")
-  point(tab, 406.0, 320.0)
-  tab.pointer_down()
-  point(tab, 406.0, 324.0)
+  edith = face_of(tab, :edith)
+  press_down(tab, edith)
+  move_to(tab, edith.moved(0.0, 4.0))
   expect is_looking_back(tab)
-  point(tab, 406.0, 281.0)
+  move_to(tab, edith.moved(0.0, -39.0))
   expect ends(tab) == [0.0, 1.0] and readings(tab)[0].starts_with("45 cm")
 }
 

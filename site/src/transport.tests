@@ -1,7 +1,8 @@
 import test_tabs { css, wait }
 import ./helpers {
-  all_but_chain, clock, grab, lean, numbers, open_page, pace, point, readings, run_until, so_far,
+  all_but_chain, clock, lean, numbers, open_page, pace, readings, run_until, so_far,
 }
+import ./pointers { gold_watch, move_to, press_down }
 
 with test_tabs
 
@@ -99,7 +100,7 @@ test "leading the watch plays at Normal, but letting go doesn't" {
   tab.press_in(css("#stage"), "space")
   expect pace(tab).starts_with("Paused") and not pace(tab).ends_with("Normal")
   match each("left", "right", "3", "pointer") {
-    "pointer" => grab(tab)
+    "pointer" => press_down(tab, gold_watch(tab))
     key => tab.press(key)
   }
 
@@ -110,11 +111,11 @@ test "pausing or leaving Normal ends a drag of the gold watch, and lets go" {
   set_time_limit(2m)
   control = each("p", "Pause", "Slow", "Fast", "Normal")
   tab = open_page()
-  grab(tab)
-  point(tab, 631.0, 190.0)
+  press_down(tab, gold_watch(tab))
+  move_to(tab, gold_watch(tab, right: 10.0))
   if control == "p" { tab.press_in(css("#stage"), "p") } else { tab.press_in(control, "enter") }
   as_set = pace(tab)
-  point(tab, 570.0, 190.0)
+  move_to(tab, gold_watch(tab, right: -10.0))
   expect tab.is_disabled("Let go") == (control != "Normal") and pace(tab) == as_set
 }
 
@@ -130,7 +131,7 @@ test "pausing or leaving Normal keeps a hand that a key has led" {
 
 test "pausing keeps a steady sway that was set during a drag" {
   tab = open_page()
-  grab(tab)
+  press_down(tab, gold_watch(tab))
   tab.type("Steady sway", "90")
   tab.press_in("Pause", "enter")
   expect readings(tab)[1] == "90 swings a minute"
