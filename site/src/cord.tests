@@ -1,8 +1,25 @@
 import ./watch { reach, tick, ticks_a_second }
 
+// How many centimeters to the right a watch has swung, up to the hand's reach.
+pub type Offset = Int where -22 <= it <= 22
+
+// The tests of other modules build their cords with this too.
+pub fn cord_of(
+  lengths: [Length; knots],
+  tension: Tension,
+  offsets: [Offset; knots] = [0; knots],
+) -> Cord {
+  var cord = Cord { watches: [Watch { length: 60 }; knots], tension }
+  for knot, length in lengths {
+    cord.watches[knot] = Watch { length, offset: F64(offsets[knot]) }
+  }
+
+  cord
+}
+
 // A cord on which every chain is 90 cm long, but for the middle one and its twin at knot 9.
 fn with_twins(tension: Tension) -> Cord {
-  var cord = Cord { watches: [Watch { length: 90 }; knots], tension }
+  var cord = cord_of([90; knots], tension)
   cord.watches[middle].length = 25
   cord.watches[9].length = 25
   cord
@@ -72,8 +89,7 @@ test "no watch reaches the cord, however hard it's driven" (
   tension: Tension,
   fed: Knot,
 ) {
-  var cord = Cord { watches: [Watch { length: 18 }; knots], tension }
-  for knot, length in lengths { cord.watches[knot].length = length }
+  var cord = cord_of(lengths, tension)
   for _ in 0..20 * ticks_a_second {
     cord.step(reach.copysign(cord.watches[fed].speed))
     expect cord.watches.all(it => (it.offset.abs() / F64(it.length)).to_degrees() < 90.0)

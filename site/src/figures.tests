@@ -1,26 +1,15 @@
 import ./chain { Length }
-import ./cord { Tension }
-import ./watch { Watch }
-
-type Offset = Int where -22 <= it <= 22
-
-fn cord_of(watches: [(Length, Offset); knots], tension: Tension) -> Cord {
-  var cord = Cord { watches: [Watch { length: 60 }; knots], tension }
-  for knot, (length, offset) in watches {
-    cord.watches[knot] = Watch { length, offset: F64(offset) }
-  }
-
-  cord
-}
+import ./cord { Offset, Tension, cord_of }
 
 // A face is a circle of 22, a little under where its watch hangs at rest.
 test "a press on a face is for that person, unless a watch has swung in front" (
   plan: Layout,
-  watches: [(Length, Offset); knots],
+  lengths: [Length; knots],
+  offsets: [Offset; knots],
   tension: Tension,
   nudge: (Offset, Offset),
 ) {
-  cord = cord_of(watches, tension)
+  cord = cord_of(lengths, tension, offsets: offsets)
   hangings = plan.hang(cord)
   for knot, hanging in hangings {
     face = hanging.home().moved(0.0, if knot == 6 { 58.0 } else { 48.0 })
@@ -32,11 +21,12 @@ test "a press on a face is for that person, unless a watch has swung in front" (
 // Someone's feet are some 140 under their watch, and the student's arm reaches 30 past hers.
 test "a press is never for someone whose watch, name and body are all far from it" (
   plan: Layout,
-  watches: [(Length, Offset); knots],
+  lengths: [Length; knots],
+  offsets: [Offset; knots],
   tension: Tension,
   is_holding: Bool,
 ) {
-  cord = cord_of(watches, tension)
+  cord = cord_of(lengths, tension, offsets: offsets)
   hangings = plan.hang(cord)
   for x in 0..1200 by 53 {
     for y in 0..620 by 47 {
@@ -54,7 +44,7 @@ test "a press is never for someone whose watch, name and body are all far from i
 
 // With her watch at 22 cm, the middle of her sleeve is about 56 to the right of her head.
 test "the student's arm counts only while it's raised" {
-  var cord = Cord { watches: [Watch { length: 41 }; knots], tension: 6 }
+  var cord = cord_of([41; knots], 6)
   cord.watches[6].offset = 22.0
   sleeve = student_head(Layout.wide.hang(cord)[6]).moved(56.0, -4.0)
   expect knot_touched(:wide, sleeve, cord, true) == 6

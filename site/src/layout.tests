@@ -1,8 +1,9 @@
+import ./cord { Offset, cord_of }
 import ./experiments { Experiment }
 import ./watch { reach, ticks_a_second }
 
 test "a press on a watch is for that watch, even when it has swung over a neighbor" {
-  var cord = Cord { watches: [Watch { length: 60 }; knots], tension: tightest }
+  var cord = cord_of([60; knots], tightest)
   cord.watches[middle].offset = 22.0
   center = Layout.narrow.hang(cord)[middle].center()
   expect Layout.narrow.knot_under(center, cord) == middle
@@ -10,14 +11,12 @@ test "a press on a watch is for that watch, even when it has swung over a neighb
 }
 
 test "a press on the gold watch takes it, even when it's in front of Felix's" {
-  var cord = Cord { watches: [Watch { length: 60 }; knots], tension: tightest }
+  var cord = cord_of([60; knots], tightest)
   cord.watches[middle].offset = -18.0
   cord.watches[middle - 1].offset = 9.0
   center = Layout.narrow.hang(cord)[middle].center()
   expect Layout.narrow.knot_under(center, cord) == middle
 }
-
-type Offset = Int where -22 <= it <= 22
 
 // The volunteers' watches are painted from left to right, and the larger gold one last.
 test "a press on any watch that shows is for that watch" (
@@ -26,8 +25,7 @@ test "a press on any watch that shows is for that watch" (
   offsets: [Offset; knots],
   nudge: (Offset, Offset),
 ) {
-  var cord = Cord { watches: [Watch { length }; knots], tension: 6 }
-  for knot, offset in offsets { cord.watches[knot].offset = F64(offset) }
+  cord = cord_of([length; knots], 6, offsets: offsets)
   centers = plan.hang(cord).map(hanging => hanging.center())
   for pressed in centers {
     point = Point { x: pressed.x + F64(nudge.0), y: pressed.y + F64(nudge.1) }
@@ -47,8 +45,7 @@ test "stopping watches moves no other in the picture, and the cord catches up at
   offsets: [Offset; knots],
   stopped: [Knot; 2],
 ) {
-  var cord = Cord { watches: [Watch { length: 60 }; knots], tension }
-  for knot, offset in offsets { cord.watches[knot].offset = F64(offset) }
+  var cord = cord_of([60; knots], tension, offsets: offsets)
   before = plan.hang(cord)
   for knot in stopped { cord.stop(knot) }
   for knot, hanging in plan.hang(cord) {
@@ -97,7 +94,7 @@ test "every watch stays in view, however hard it's driven" (
   tension: Tension,
   feeds_left: Bool,
 ) {
-  var cord = Cord { watches: [Watch { length }; knots], tension }
+  var cord = cord_of([length; knots], tension)
   fed = if feeds_left { 0 } else { knots - 1 }
   for _ in 0..20 * ticks_a_second {
     cord.step(reach.copysign(cord.watches[fed].speed))

@@ -1,10 +1,9 @@
 import math { pi }
 import ./chain { fastest, longest, shortest, slowest }
-import ./cord { knots, middle }
+import ./cord { cord_of, knots, middle }
 import ./hand
-import ./watch { Watch }
 
-fn all_of_length(length: Length) -> Cord { Cord { watches: [Watch { length }; knots], tension: 5 } }
+fn all_of_length(length: Length) -> Cord { cord_of([length; knots], 5) }
 
 // One swing of a pendulum takes pi * sqrt(length / gravity) seconds.
 fn plain_distance(length: Length, rhythm: Rhythm) -> F64 {
