@@ -1,8 +1,8 @@
 import test_tabs { BrowserTab, becomes_true, css, wait }
 import ./cast { Volunteer }
 import ./helpers {
-  all_but_chain, clock, drop, ends, expect_trial_kept, lean, moment, numbers, open_busy_page,
-  open_page, open_phone, pace, readings, run_trial, run_until, sleepers, so_far,
+  caption, clock, drop, ends, expect_trial_kept, lean, moment, numbers, open_busy_page, open_page,
+  open_phone, pace, readings, run_trial, run_until, sleepers, so_far, sway_until, swings_and_counts,
 }
 import ./pointers { curtain_by, face_of, gold_watch, move_to, press_at, press_down }
 
@@ -59,15 +59,15 @@ test "each of the thirteen chains' sliders changes that chain alone, in mid-swin
   set_time_limit(2m)
   tab = open_busy_page()
   for who in Volunteer.all {
-    at_first = all_but_chain(tab, who.name)
+    at_first = swings_and_counts(tab, but_watch: who.name)
     tab.type("Aim for", who.title)
     tab.type("{who.title}’s chain", "50")
-    expect drop(tab, who.name) == 50.0 and all_but_chain(tab, who.name) == at_first
+    expect drop(tab, who.name) == 50.0 and swings_and_counts(tab, but_watch: who.name) == at_first
   }
 
-  at_last = all_but_chain(tab, "own")
+  at_last = swings_and_counts(tab, but_watch: "own")
   tab.type("Her own chain", "70")
-  expect drop(tab, "own") == 70.0 and all_but_chain(tab, "own") == at_last
+  expect drop(tab, "own") == 70.0 and swings_and_counts(tab, but_watch: "own") == at_last
 }
 
 // Slides a finger that's down to this share of the way along the chosen volunteer's slider.
@@ -161,14 +161,6 @@ test "she can let go only while she's holding on" {
   expect tab.is_disabled("Let go") and readings(tab)[1] == "off"
 }
 
-fn caption(tab: BrowserTab) -> Text { tab.texts(css("#caption"))[0] }
-
-fn pause_at(tab: BrowserTab, seconds: F64) {
-  run_until(tab, seconds)
-  tab.click("Pause")
-  expect clock(tab) == seconds
-}
-
 fn play_until(tab: BrowserTab, seconds: F64) {
   tab.click("Play")
   run_until(tab, seconds)
@@ -178,8 +170,7 @@ test "the button is named for her aim, and works only while they're asleep" {
   set_time_limit(2m)
   tab = open_page()
   expect tab.is_disabled("Wake Edith")
-  tab.click("Sway at Edith’s rhythm")
-  run_until(tab, 17.0)
+  sway_until(tab, 17.0)
   expect tab.texts(css("#sitter-edith .streak")) == ["6"] and tab.is_disabled("Wake Edith")
   run_until(tab, 25.0)
   expect not tab.is_disabled("Wake Edith")
@@ -190,8 +181,8 @@ test "the button is named for her aim, and works only while they're asleep" {
 test "waking the only sleeper brings back the invitation, and she can nod off again" {
   set_time_limit(2m)
   tab = open_page()
-  tab.click("Sway at Edith’s rhythm")
-  pause_at(tab, 25.0)
+  sway_until(tab, 25.0)
+  tab.click("Pause")
   expect tab.has_text(css("#prediction"), "(already asleep)")
   tab.click("Wake Edith")
   expect tab.texts(css("#tally, #sleepers")) == ["0 of 12 asleep", "So far: nobody."]
@@ -209,9 +200,9 @@ test "waking the only sleeper brings back the invitation, and she can nod off ag
 fn open_with_a_stray() -> BrowserTab {
   tab = open_page()
   tab.type("Tightness", "2")
-  tab.click("Sway at Edith’s rhythm")
-  pause_at(tab, 20.0)
-  expect so_far(tab) == "So far: Edith (12.4 s) and Ada (13.6 s)."
+  sway_until(tab, 20.0)
+  tab.click("Pause")
+  expect clock(tab) == 20.0 and so_far(tab) == "So far: Edith (12.4 s) and Ada (13.6 s)."
   tab
 }
 
@@ -248,7 +239,9 @@ test "waking one ends an experiment, and leaves its sway and the other watches a
   set_time_limit(2m)
   tab = open_page()
   tab.click("Two rhythms")
-  pause_at(tab, 26.0)
+  run_until(tab, 26.0)
+  tab.click("Pause")
+  expect clock(tab) == 26.0
   expect sleepers(tab) == [:hugo] and tab.texts(css("#sitter-greta .streak")) == ["4"]
   expect tab.attribute("Two rhythms", "aria-pressed") == "true"
   places = places_but_hugo(tab)
@@ -286,8 +279,7 @@ test "a drag of the gold watch carries on through a waking" {
   set_time_limit(2m)
   tab = open_page()
   tab.click("Fast")
-  tab.click("Sway at Edith’s rhythm")
-  run_until(tab, 21.0)
+  sway_until(tab, 21.0)
   press_down(tab, gold_watch(tab))
   tab.press_in("Wake Edith", "enter")
   move_to(tab, gold_watch(tab, right: 10.0))

@@ -1,5 +1,5 @@
 import test_tabs { BrowserTab, becomes_true, css, wait }
-import ./helpers { all_but_chain, open_page, readings, sleepers, widest_lean }
+import ./helpers { open_page, readings, sleepers, swings_and_counts, widest_lean }
 import ./pointers { face_of, pole_of, press_at }
 
 with test_tabs
@@ -91,9 +91,9 @@ test "choosing someone in the list disturbs no watch, chain or count, nor her ha
   tab = open_page()
   tab.click(Experiment.all[each(0..3)].title)
   wait(15s)
-  at_first = all_but_chain(tab, "nobody")
+  at_first = swings_and_counts(tab)
   tab.type("Aim for", "Basil")
-  expect pressed(tab).is_empty() and all_but_chain(tab, "nobody") == at_first
+  expect pressed(tab).is_empty() and swings_and_counts(tab) == at_first
 }
 
 test "starting over puts back the chains and the cord" {

@@ -1,8 +1,8 @@
 import test_tabs { BoundingBox, BrowserTab, becomes_true, css, wait }
 import ./cast { Volunteer }
 import ./helpers {
-  all_but_chain, drop, ends, expect_trial_kept, lean, moment, numbers, open_busy_page, open_page,
-  open_phone, pace, readings, run_trial, run_until, sleepers, so_far, sway, widest_lean,
+  drop, ends, expect_trial_kept, lean, moment, numbers, open_busy_page, open_page, open_phone, pace,
+  readings, run_trial, run_until, sleepers, so_far, sway, swings_and_counts, widest_lean,
 }
 import ./pointers {
   Pointer, books, curtain_by, drawn, face_of, gold_watch, lift, move_to, pole_of, press_at,
@@ -186,17 +186,17 @@ test "choosing a volunteer doesn't stop a steady sway" {
 test "dragging a volunteer disturbs no swing, count or sleeper, not even their own" {
   set_time_limit(2m)
   tab = open_busy_page()
-  expect all_but_chain(tab, "ada").has("5")
+  expect swings_and_counts(tab, but_watch: "ada").has("5")
   for who in [Volunteer.ada, :edith, :leon] {
-    at_first = all_but_chain(tab, who.name)
+    at_first = swings_and_counts(tab, but_watch: who.name)
     pole = pole_of(tab, who)
     press_down(tab, pole)
     move_to(tab, pole.moved(0.0, -39.0))
     expect drop(tab, who.name) == F64(who.first_length - 10)
-    expect all_but_chain(tab, who.name) == at_first
+    expect swings_and_counts(tab, but_watch: who.name) == at_first
     move_to(tab, pole)
     lift(tab)
-    expect all_but_chain(tab, who.name) == at_first
+    expect swings_and_counts(tab, but_watch: who.name) == at_first
   }
 
   // Five more swings at 81 a minute take 3.7 seconds.

@@ -61,6 +61,24 @@ pub fn run_until(tab: BrowserTab, seconds: F64) {
   expect becomes_true(3m, () => clock(tab) >= seconds)
 }
 
+// Sways at Edith's rhythm until the clock has reached `seconds`. A frame usually lasts a whole
+// tenth, so give `into` to stop that far into one.
+pub fn sway_until(tab: BrowserTab, seconds: F64, into: Duration? = none) {
+  tab.click("Sway at Edith’s rhythm")
+
+  // One long wait is quicker than reading the clock at every frame.
+  if pace(tab) == "Playing at Normal" { wait(1s * (seconds - clock(tab) - 1.0).to_int_clamped(0)) }
+  if into is some(extra) {
+    run_until(tab, seconds - 0.2)
+    tab.set_frame_rate(100)
+    run_until(tab, seconds)
+    wait(extra)
+    tab.set_frame_rate(10)
+  } else {
+    run_until(tab, seconds)
+  }
+}
+
 // Says "Paused" or "Playing", and the speed that's chosen.
 pub fn pace(tab: BrowserTab) -> Text {
   is_paused = tab.texts(css("#stage #paused")) == ["Paused"]
@@ -69,6 +87,7 @@ pub fn pace(tab: BrowserTab) -> Text {
   if is_paused { "Paused at {speed}" } else { "Playing at {speed}" }
 }
 
+pub fn caption(tab: BrowserTab) -> Text { tab.texts(css("#caption"))[0] }
 pub fn so_far(tab: BrowserTab) -> Text { tab.texts(css("#sleepers"))[0] }
 
 // What the four sliders read: the chosen chain, the steady sway, her own chain and the cord.
@@ -108,11 +127,18 @@ pub fn moment(tab: BrowserTab) -> List<Text> {
   seen
 }
 
-// Sways at Edith's rhythm for 30 seconds, and goes back to 5.0, so that there's work to lose.
+// A frame at Fast lasts 0.4 s on the clock, so the pause may come a little after `seconds`.
+pub fn open_paused_at_fast(seconds: F64) -> BrowserTab {
+  tab = open_page()
+  tab.click("Fast")
+  sway_until(tab, seconds)
+  tab.click("Pause")
+  tab
+}
+
+// Leaves her looking back at 5.0 s, with 25 seconds and Edith's nod to lose.
 pub fn run_trial(tab: BrowserTab) {
-  tab.click("Sway at Edith’s rhythm")
-  wait(29s)
-  run_until(tab, 30.0)
+  sway_until(tab, 30.0)
   tab.type("Time", "5.0")
 }
 
@@ -131,12 +157,13 @@ pub fn open_busy_page() -> BrowserTab {
   tab
 }
 
-// What a change to one chain has to leave alone: each other watch's length and lean, every count,
-// the sleepers, the steady sway, the tension, the hand's trace and the chart.
-pub fn all_but_chain(tab: BrowserTab, changed: Str) -> List<Text> {
+// Each watch's length and lean, every count, the sleepers, the steady sway, the tension, the hand's
+// trace and the chart. Unlike `moment`, it has nothing that follows her aim. A test that changes a
+// chain leaves out that one watch.
+pub fn swings_and_counts(tab: BrowserTab, but_watch: Str? = none) -> List<Text> {
   var seen = tab.texts(css(".sitter, #tally, #sleepers"))
   names: List<Text> = Volunteer.all.map(who => "{who.name}") + ["own"]
-  for name in names.filter(name => name != changed) {
+  for name in names.filter(name => but_watch != name) {
     seen.push("{name} hangs {drop(tab, name)} at {lean(tab, name)}")
   }
 

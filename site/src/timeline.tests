@@ -1,26 +1,16 @@
 import test_tabs { BrowserTab, becomes_true, css, wait }
 import ./cast { Volunteer }
 import ./helpers {
-  clock, drop, ends, is_looking_back, lean, marks, moment, open_page, pace, readings, run_until,
-  sleepers, so_far, sway,
+  clock, drop, ends, is_looking_back, lean, marks, moment, open_page, open_paused_at_fast, pace,
+  readings, run_until, sleepers, so_far, sway, sway_until,
 }
 import ./pointers { face_of, gold_watch, lift, move_to, press_down }
 
 with test_tabs
 
-// Sways at Edith's rhythm, and pauses once the clock has reached `seconds`.
-fn open_swayed_page(seconds: F64) -> BrowserTab {
-  tab = open_page()
-  tab.click("Fast")
-  tab.click("Sway at Edith’s rhythm")
-  run_until(tab, seconds)
-  tab.click("Pause")
-  tab
-}
-
 test "going back pauses, and shows Edith awake until her time" {
   set_time_limit(2m)
-  tab = open_swayed_page(25.0)
+  tab = open_paused_at_fast(25.0)
   (left, present) = (clock(tab), moment(tab))
   tab.click("Play")
   tab.type("Time", "17.0")
@@ -39,7 +29,7 @@ test "going back pauses, and shows Edith awake until her time" {
 test "a looser cord at an earlier moment replaces what came after, and is replayed" {
   set_time_limit(3m)
   both = "So far: Edith (14.6 s) and Ada (15.8 s)."
-  tab = open_swayed_page(25.0)
+  tab = open_paused_at_fast(25.0)
   tab.type("Time", "4.9")
   before = moment(tab)
   tab.type("Time", "5.0")
@@ -111,7 +101,7 @@ test "going back brings back an experiment that she ended" {
 
 test "the slider covers the last two minutes, and waking everyone forgets them" {
   set_time_limit(3m)
-  tab = open_swayed_page(150.0)
+  tab = open_paused_at_fast(150.0)
   expect ends(tab)[1] == clock(tab) and ends(tab)[0].is_near(clock(tab) - 120.0, 1e-9)
   expect so_far(tab) == "So far: Edith (19.8 s)." and marks(tab).is_empty()
   oldest = ends(tab)[0]
@@ -125,7 +115,7 @@ test "the slider covers the last two minutes, and waking everyone forgets them" 
 }
 
 test "the same person, the same value, a pause and a speed drop nothing" {
-  tab = open_swayed_page(6.0)
+  tab = open_paused_at_fast(6.0)
   (left, present) = (clock(tab), moment(tab))
   tab.type("Time", "2.0")
   tab.type("Aim for", "Edith")
@@ -141,7 +131,7 @@ test "the same person, the same value, a pause and a speed drop nothing" {
 
 test "each kind of change makes an earlier moment the present, paused or in a replay" {
   set_time_limit(2m)
-  tab = open_swayed_page(6.0)
+  tab = open_paused_at_fast(6.0)
   tab.type("Time", "2.0")
   if each(false, true) { tab.click("Play") }
   as_set = pace(tab)
@@ -187,7 +177,7 @@ test "going back ends a drag, and lets go at the present and not in the past" {
 }
 
 test "on the stage, pressing the one she's aiming for drops nothing, and dragging them does" {
-  tab = open_swayed_page(3.0)
+  tab = open_paused_at_fast(3.0)
   tab.type("Time", "1.0")
   edith = face_of(tab, :edith)
   press_down(tab, edith)
@@ -199,7 +189,7 @@ test "on the stage, pressing the one she's aiming for drops nothing, and draggin
 
 test "the slider follows the clock, and answers the keys and the pointer" {
   set_time_limit(2m)
-  tab = open_swayed_page(10.0)
+  tab = open_paused_at_fast(10.0)
   left = clock(tab)
   expect tab.bounding_box("Time").width > 200.0 and tab.value("Time").to_float() == left
   tab.press_in("Time", "left")
@@ -222,7 +212,7 @@ test "the slider follows the clock, and answers the keys and the pointer" {
 }
 
 test "a slider that has the focus keeps up with the show, so a key goes back from the present" {
-  tab = open_swayed_page(2.0)
+  tab = open_paused_at_fast(2.0)
   tab.click("Play")
   expect tab.bounding_box("Time").width > 200.0
   tab.focus("Time")
@@ -233,7 +223,7 @@ test "a slider that has the focus keeps up with the show, so a key goes back fro
 }
 
 test "the slider reaches the present from a replay that's paused in the same tenth" {
-  tab = open_swayed_page(1.0)
+  tab = open_paused_at_fast(1.0)
   tab.click("Slow")
   tab.click("Play")
   run_until(tab, 2.5)
@@ -251,7 +241,7 @@ test "the slider reaches the present from a replay that's paused in the same ten
 
 test "a mark has its sleeper's color, and points to their time until that leaves the slider" {
   set_time_limit(3m)
-  tab = open_swayed_page(138.0)
+  tab = open_paused_at_fast(138.0)
   expect tab.attribute(css(".nod-edith"), "style") == tab.attribute(css("#pin-edith"), "style")
   along = (19.8 - ends(tab)[0]) / 120.0 * 100.0
   expect tab.attribute(css(".nod-edith line"), "x2") == "{along.to_fixed(2)}%"
@@ -277,7 +267,7 @@ test "twelve nods at nearly one time have twelve marks, none of which covers ano
 
 test "a waking is replayed, and both of Edith's nods keep their marks" {
   set_time_limit(3m)
-  tab = open_swayed_page(26.0)
+  tab = open_paused_at_fast(26.0)
   tab.type("Time", "24.9")
   before = moment(tab)
   tab.type("Time", "25.0")
@@ -360,8 +350,7 @@ fn loosened(speed: Str, idle: Duration, pauses: Int) -> List<Text> {
   tab = open_page()
   tab.click(speed)
   wait(idle)
-  tab.click("Sway at Edith’s rhythm")
-  run_until(tab, 1.5)
+  sway_until(tab, 1.5)
   tab.type("Time", "1.0")
   tab.type("Tightness", "2")
   tab.click("Play")
@@ -405,18 +394,6 @@ test "memory doesn't grow once the slider is full" {
   expect clock(tab) > 200.0 and sizes[1] - sizes[0] < 30_000
 }
 
-// Sways at Edith's rhythm, and goes on for `into` after the clock has reached `seconds`.
-fn open_within_a_tenth(seconds: F64, into: Duration) -> BrowserTab {
-  tab = open_page()
-  tab.click("Sway at Edith’s rhythm")
-  run_until(tab, seconds - 0.2)
-  tab.set_frame_rate(100)
-  run_until(tab, seconds)
-  wait(into)
-  tab.set_frame_rate(10)
-  tab
-}
-
 fn play_on_and_return(tab: BrowserTab, seconds: F64) {
   tab.click("Play")
   wait(3s)
@@ -425,7 +402,8 @@ fn play_on_and_return(tab: BrowserTab, seconds: F64) {
 
 test "two changes made in a pause are both there when she goes back to its time" {
   set_time_limit(2m)
-  tab = open_within_a_tenth(5.0, 50ms)
+  tab = open_page()
+  sway_until(tab, 5.0, into: 50ms)
   if each(true, false) {
     tab.click("Pause")
   } else {
@@ -449,7 +427,8 @@ type Stop = button | key | right_end | in_a_replay | at_a_replays_end
 
 test "however a pause begins, it keeps what she had just done, and its time keeps what she does" {
   set_time_limit(3m)
-  tab = open_within_a_tenth(1.0, each(20ms, 80ms))
+  tab = open_page()
+  sway_until(tab, 1.0, into: some(each(20ms, 80ms)))
   tab.set_frame_rate(100)
   tab.type("Her own chain", "50")
   match each(Stop.button, :key, :right_end, :in_a_replay, :at_a_replays_end) {
@@ -483,7 +462,8 @@ test "however a pause begins, it keeps what she had just done, and its time keep
 test "a looser cord at 10.0 s gives the same nods, however she came to be paused there" {
   set_time_limit(3m)
   pressed = each(some(10ms), some(80ms), none)
-  tab = open_within_a_tenth(9.9, pressed else 30ms)
+  tab = open_page()
+  sway_until(tab, 9.9, into: pressed else 30ms)
   if pressed is none {
     run_until(tab, 30.0)
     tab.type("Time", "10.0")
@@ -501,7 +481,8 @@ test "a looser cord at 10.0 s gives the same nods, however she came to be paused
 
 test "a pause keeps a nod from earlier in its tenth" {
   set_time_limit(2m)
-  tab = open_within_a_tenth(19.7, 0ms)
+  tab = open_page()
+  sway_until(tab, 19.7, into: 0ms)
   tab.set_frame_rate(100)
   expect becomes_true(100ms, () => sleepers(tab) == [:edith])
   tab.click("Pause")

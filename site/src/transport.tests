@@ -1,6 +1,6 @@
 import test_tabs { css, wait }
 import ./helpers {
-  all_but_chain, clock, lean, numbers, open_page, pace, readings, run_until, so_far,
+  clock, lean, numbers, open_page, pace, readings, run_until, so_far, sway_until, swings_and_counts,
 }
 import ./pointers { gold_watch, move_to, press_down }
 
@@ -11,8 +11,7 @@ test "the clock waits for her to take hold, and a sleeper is listed with their t
   tab = open_page()
   wait(5s)
   expect tab.texts(css("#clock")) == ["0.0 s"]
-  tab.click("Sway at Edith’s rhythm")
-  run_until(tab, 25.0)
+  sway_until(tab, 25.0)
   expect so_far(tab) == "So far: Edith (19.8 s)."
 }
 
@@ -33,8 +32,7 @@ test "only taking hold starts the clock, and letting go doesn't stop it" {
 test "each fresh start puts the clock back, and only an experiment sets it going" {
   (button, later) = each(("Wake everyone", 0.0), ("Start over", 0.0), ("Back and forth", 2.0))
   tab = open_page()
-  tab.click("Sway at Edith’s rhythm")
-  run_until(tab, 3.0)
+  sway_until(tab, 3.0)
   tab.click(button)
   expect clock(tab) == 0.0
   wait(2s)
@@ -62,12 +60,11 @@ test "Slow runs at a quarter" {
 test "a pause freezes the show, while the prediction still follows a chain" {
   set_time_limit(2m)
   tab = open_page()
-  tab.click("Sway at Edith’s rhythm")
-  run_until(tab, 10.0)
+  sway_until(tab, 10.0)
   tab.click("Pause")
-  (time, seen) = (clock(tab), all_but_chain(tab, "nobody"))
+  (time, seen) = (clock(tab), swings_and_counts(tab))
   wait(30s)
-  expect clock(tab) == time and all_but_chain(tab, "nobody") == seen
+  expect clock(tab) == time and swings_and_counts(tab) == seen
   expect tab.texts(css("#prediction strong")) == ["Edith"]
   tab.type("Edith’s chain", "30")
   expect tab.texts(css("#prediction"))
