@@ -1,7 +1,9 @@
+import test_tabs { wait }
 import ./cast { Volunteer }
 import ./chain { Length }
 import ./cord { Knot, Tension }
 import ./experiments { Experiment }
+import ./helpers { clock, open_page, sway }
 
 type Place = Int where -22 <= it <= 22
 type Tempo = Int where 50 <= it <= 160
@@ -160,4 +162,24 @@ test "a tape keeps at most a scene for each tick of 122 seconds, however much sh
     tape.advance()
     expect tape.stills.size <= 122 * 240
   }
+}
+
+test "memory doesn't grow once the slider is full" with test_tabs {
+  set_time_limit(5m)
+  tab = open_page()
+  tab.set_frame_rate(4)
+  tab.click("Fast")
+  tab.click("All alike")
+  var sizes = List<Int>()
+  for seconds in [150, 60] {
+    for round in 0..seconds / 10 {
+      tab.type("Tightness", "{5 + round % 2}")
+      wait(2.5s)
+    }
+
+    sizes.push(tab.memory())
+  }
+
+  // A minute's scenes take some 300 KB.
+  expect clock(tab) > 200.0 and sizes[1] - sizes[0] < 30_000
 }

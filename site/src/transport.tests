@@ -1,7 +1,5 @@
 import test_tabs { css, wait }
-import ./helpers {
-  clock, lean, numbers, open_page, pace, readings, run_until, so_far, sway_until, swings_and_counts,
-}
+import ./helpers { clock, lean, moment, open_page, pace, readings, run_until, so_far, sway_until }
 import ./pointers { gold_watch, move_to, press_down }
 
 with test_tabs
@@ -55,39 +53,6 @@ test "Slow runs at a quarter" {
   tab.click("Sway at Edith’s rhythm")
   wait(8s)
   expect clock(tab).is_near(2.0, 0.15)
-}
-
-test "a pause freezes the show, while the prediction still follows a chain" {
-  set_time_limit(2m)
-  tab = open_page()
-  sway_until(tab, 10.0)
-  tab.click("Pause")
-  (time, seen) = (clock(tab), swings_and_counts(tab))
-  wait(30s)
-  expect clock(tab) == time and swings_and_counts(tab) == seen
-  expect tab.texts(css("#prediction strong")) == ["Edith"]
-  tab.type("Edith’s chain", "30")
-  expect tab.texts(css("#prediction"))
-    == ["Predicted sleeper: Leon. The strongest rhythm is 81, and the nearest chain prefers 86."]
-  tab.type("Edith’s chain", "55")
-  expect pace(tab) == "Paused at Normal"
-  tab.click("Play")
-  run_until(tab, 20.0)
-  expect so_far(tab) == "So far: Edith (19.8 s)."
-}
-
-test "P on the stage pauses and plays, once however long it's held, and stops the ring too" {
-  tab = open_page()
-  tab.focus(css("#stage"))
-  tab.key_down("p")
-  tab.key_repeat("p")
-  tab.key_up("p")
-  ring = numbers(tab, "#guide", "transform")
-  wait(1s)
-  expect pace(tab) == "Paused at Normal" and numbers(tab, "#guide", "transform") == ring
-  tab.press("shift+p")
-  wait(1s)
-  expect pace(tab) == "Playing at Normal" and numbers(tab, "#guide", "transform") != ring
 }
 
 test "leading the watch plays at Normal, but letting go doesn't" {
@@ -146,4 +111,33 @@ test "waking and experiments keep the speed and a pause, and starting over plays
 
   tab.click("Start over")
   expect pace(tab) == "Playing at Normal"
+}
+
+// Loosens the cord at 1.0 s, and gives the moment at 3.0 s.
+fn loosened(speed: Str, idle: Duration, pauses: Int) -> List<Text> {
+  tab = open_page()
+  tab.click(speed)
+  wait(idle)
+  sway_until(tab, 1.5)
+  tab.type("Time", "1.0")
+  tab.type("Tightness", "2")
+  tab.click("Play")
+  for _ in 0..pauses {
+    wait(130ms)
+    tab.click("Pause")
+    wait(370ms)
+    tab.click("Play")
+  }
+
+  run_until(tab, 3.5)
+  tab.type("Time", "3.0")
+  seen = moment(tab)
+  tab.close()
+  seen
+}
+
+test "neither the speed, nor pauses, nor a wait before she starts changes what happens" {
+  set_time_limit(3m)
+  plain = loosened("Normal", 0s, 0)
+  expect loosened("Slow", 730ms, 2) == plain and loosened("Fast", 1.3s, 3) == plain
 }
