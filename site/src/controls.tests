@@ -128,6 +128,19 @@ test "a drooping cord catches a neighbor in length, and a taut one doesn't" {
   expect sleepers(tab) == [:edith]
 }
 
+test "a slack cord puts Ada to sleep beside Edith, and a taut one is slow and choosy" {
+  set_time_limit(2m)
+  (tightness, reading, listed) = each(
+    (3, "slack: a few answer", "So far: Edith (13.1 s) and Ada (15.1 s)."),
+    (7, "taut: slow and choosy", "So far: Edith (23.5 s)."),
+  )
+
+  tab = open_page()
+  tab.type("Tightness", "{tightness}")
+  sway_until(tab, 30.0)
+  expect readings(tab)[3] == reading and so_far(tab) == listed
+}
+
 test "waking everyone stills the watches, and keeps the chains" {
   tab = open_page()
   tab.type("Edith’s chain", "56")

@@ -1,6 +1,8 @@
 import test_tabs { BrowserTab, becomes_true, css, wait }
-import ./helpers { open_page, readings, sleepers, swings_and_counts, widest_lean }
-import ./pointers { face_of, pole_of, press_at }
+import ./helpers {
+  open_page, readings, run_until, sleepers, so_far, swings_and_counts, widest_lean,
+}
+import ./pointers { drawn, face_of, pole_of, press_at, spot_in }
 
 with test_tabs
 
@@ -126,4 +128,27 @@ test "starting over gives the page as it opened, whatever was set" {
   expect not sleepers(tab).is_empty()
   tab.click("Start over")
   expect tab.screen() == at_first
+}
+
+test "pressing Iris keeps Back and forth, and Space ends it though her hand is already open" {
+  set_time_limit(2m)
+  tab = open_page()
+  tab.click("Back and forth")
+  run_until(tab, 3.0)
+  press_at(tab, spot_in(drawn(tab, "#plate-iris text")[0], 0.5, 0.5))
+  expect pressed(tab) == ["Back and forth"] and tab.is_disabled("Let go")
+  tab.press_in(css("#stage"), "space")
+  expect pressed(tab).is_empty() and tab.has_text(css("#caption"), "Can you put Iris to sleep?")
+  run_until(tab, 12.0)
+  expect so_far(tab) == "So far: Iris (9.0 s)."
+  expect tab.texts(css("#caption"))
+    == ["Bravo! Iris nodded off, just as she meant. Pick someone else."]
+}
+
+test "a press that slips on Iris keeps Back and forth, since her chain stays as it was" {
+  tab = open_page()
+  tab.click("Back and forth")
+  iris = face_of(tab, :iris)
+  press_at(tab, iris, to: iris.moved(0.0, 4.0))
+  expect pressed(tab) == ["Back and forth"]
 }

@@ -1,8 +1,9 @@
 import test_tabs { BoundingBox, BrowserTab, becomes_true, css, wait }
 import ./cast { Volunteer }
 import ./helpers {
-  drop, ends, expect_trial_kept, lean, moment, numbers, open_busy_page, open_page, open_phone, pace,
-  readings, run_trial, run_until, sleepers, so_far, sway, swings_and_counts, widest_lean,
+  drop, ends, expect_trial_kept, lean, marks, moment, numbers, open_busy_page, open_page,
+  open_phone, pace, readings, run_trial, run_until, sleepers, so_far, sway, swings_and_counts,
+  widest_lean,
 }
 import ./pointers {
   Pointer, books, curtain_by, drawn, face_of, gold_watch, lift, move_to, pole_of, press_at,
@@ -361,4 +362,33 @@ test "while she's looking back, a press still counts on a watch, a name or any p
       expect tab.value("Aim for") == taken
     }
   }
+}
+
+test "the books and the curtain are nobody while she's looking back, and count in the present" {
+  set_time_limit(3m)
+  tab = open_page()
+  run_trial(tab)
+  press_at(tab, books(tab))
+  expect_trial_kept(tab)
+  tab.type("Time", "30.0")
+  press_at(tab, Point { x: 1190.0, y: 10.0 })
+  expect tab.value("Aim for") == "leon" and pace(tab) == "Paused at Normal"
+  press_at(tab, books(tab))
+  expect pace(tab) == "Playing at Normal" and readings(tab)[1] == "off" and marks(tab) == ["E"]
+}
+
+test "while she's looking back, 0 changes nothing, and Escape lets go at that moment" {
+  set_time_limit(2m)
+  tab = open_page()
+  run_trial(tab)
+  tab.type("Time", "15.0")
+  seen = moment(tab)
+  tab.press_in(css("#stage"), "0")
+  expect moment(tab) == seen and ends(tab) == [0.0, 30.0] and pace(tab) == "Paused at Normal"
+  tab.press("escape")
+  expect readings(tab)[1] == "off" and pace(tab) == "Paused at Normal"
+  expect ends(tab) == [0.0, 15.0] and marks(tab).is_empty()
+  tab.click("Play")
+  run_until(tab, 30.0)
+  expect so_far(tab) == "So far: Edith (19.7 s)."
 }

@@ -2,7 +2,7 @@
 import test_tabs { css, wait }
 import ./helpers {
   clock, drop, ends, is_looking_back, lean, marks, moment, open_page, open_paused_at_fast, pace,
-  readings, run_until, sleepers, so_far, sway,
+  readings, run_trial, run_until, sleepers, so_far, sway,
 }
 import ./pointers { face_of, gold_watch, lift, move_to, press_down }
 
@@ -199,4 +199,24 @@ test "each moment is just as it first was, both before a replay and after it" {
     tab.type("Time", "{time}")
     expect moment(tab) == was
   }
+}
+
+test "waking everyone keeps the settings of the moment that's shown, and its steady sway's thumb" {
+  set_time_limit(2m)
+  tab = open_page()
+  run_trial(tab)
+  tab.type("Time", "10.0")
+  tab.type("Edith’s chain", "30")
+  tab.type("Tightness", "2")
+  tab.click("Play")
+  wait(3s)
+  tab.type("Time", "5.0")
+  tab.click("Wake everyone")
+  expect tab.value("Edith’s chain") == "55" and tab.value("Tightness") == "6"
+  expect pace(tab) == "Paused at Normal" and clock(tab) == 0.0
+  expect readings(tab)[1] == "off" and tab.value("Steady sway") == "81"
+  tab.click("Two rhythms")
+  expect tab.value("Steady sway") == "81"
+  tab.click("All alike")
+  expect tab.value("Steady sway") == "93"
 }

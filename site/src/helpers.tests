@@ -57,17 +57,8 @@ pub fn clock(tab: BrowserTab) -> F64 {
   tab.texts(css("#clock"))[0].strip_suffix(" s")?.to_float() else panic("the clock is unreadable")
 }
 
-pub fn run_until(tab: BrowserTab, seconds: F64) {
-  expect becomes_true(3m, () => clock(tab) >= seconds)
-}
-
-// Sways at Edith's rhythm until the clock has reached `seconds`. A frame usually lasts a whole
-// tenth, so give `into` to stop that far into one.
-pub fn sway_until(tab: BrowserTab, seconds: F64, into: Duration? = none) {
-  tab.click("Sway at Edith’s rhythm")
-
-  // One long wait is quicker than reading the clock at every frame.
-  if pace(tab) == "Playing at Normal" { wait(1s * (seconds - clock(tab) - 1.0).to_int_clamped(0)) }
+// A frame usually lasts a whole tenth, so give `into` to stop that far into one.
+pub fn run_until(tab: BrowserTab, seconds: F64, into: Duration? = none) {
   if into is some(extra) {
     run_until(tab, seconds - 0.2)
     tab.set_frame_rate(100)
@@ -75,8 +66,17 @@ pub fn sway_until(tab: BrowserTab, seconds: F64, into: Duration? = none) {
     wait(extra)
     tab.set_frame_rate(10)
   } else {
-    run_until(tab, seconds)
+    expect becomes_true(3m, () => clock(tab) >= seconds)
   }
+}
+
+// Sways at Edith's rhythm until the clock has reached `seconds`.
+pub fn sway_until(tab: BrowserTab, seconds: F64, into: Duration? = none) {
+  tab.click("Sway at Edith’s rhythm")
+
+  // One long wait is quicker than reading the clock at every frame.
+  if pace(tab) == "Playing at Normal" { wait(1s * (seconds - clock(tab) - 1.0).to_int_clamped(0)) }
+  run_until(tab, seconds, into: into)
 }
 
 // Says "Paused" or "Playing", and the speed that's chosen.

@@ -1,5 +1,5 @@
 import test_tabs { css, wait }
-import ./helpers { numbers, open_page, sway }
+import ./helpers { numbers, open_page, run_until, sleepers, sway }
 
 with test_tabs
 
@@ -71,4 +71,17 @@ test "the stage's edges cut off no watch in All alike" {
       expect stage.x <= box.x and box.x + box.width <= stage.x + stage.width
     }
   }
+}
+
+test "the ring shows only while there's no steady sway, and the one she's aiming for is awake" {
+  set_time_limit(2m)
+  tab = open_page()
+  expect tab.count(css("#guide")) == 1
+  tab.click("Sway at Edith’s rhythm")
+  expect tab.count(css("#guide")) == 0
+  run_until(tab, 25.0)
+  tab.click("Let go")
+  expect tab.count(css("#guide")) == 0 and sleepers(tab) == [:edith]
+  tab.type("Aim for", "Basil")
+  expect tab.count(css("#guide")) == 1
 }

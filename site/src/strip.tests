@@ -1,5 +1,5 @@
 import test_tabs { BrowserTab, becomes_true, css, wait }
-import ./helpers { numbers, open_page, sleepers, sway }
+import ./helpers { numbers, open_page, run_until, sleepers, sway }
 
 with test_tabs
 
@@ -109,6 +109,22 @@ test "a rhythm that's far from every chain is called a long shot" {
   tab = open_page()
   sway(tab, 200, 10)
   expect tab.has_text(css("#prediction"), "Felix (a long shot). The strongest rhythm is 200,")
+}
+
+test "a long shot is a rhythm that's off by over a tenth of the chain's own" {
+  set_time_limit(2m)
+  (rhythm, verdict, own) = each(
+    (54, "Jonah (a long shot)", 61),
+    (55, "Jonah", 61),
+    (147, "Felix", 134),
+    (148, "Felix (a long shot)", 134),
+  )
+
+  tab = open_page()
+  tab.type("Steady sway", "{rhythm}")
+  run_until(tab, 10.0)
+  figures = "The strongest rhythm is {rhythm}, and the nearest chain prefers {own}."
+  expect tab.texts(css("#prediction")) == ["Predicted sleeper: {verdict}. {figures}"]
 }
 
 test "the best match is still predicted in their sleep, and is said to be asleep" {
