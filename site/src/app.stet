@@ -18,7 +18,7 @@ import ./transport { Transport }
 // later. The two that change a chain have claims of their own, that they leave the rest alone.
 claim never uses Show.set_length except [controls.ChainSlider, gestures.move, Experiments]
 claim never uses Show.set_tension except [controls.TheCord, Experiments]
-claim never uses Show.wake except [controls.Sleepers, Experiments]
+claim never uses Show.wake_everyone except [controls.Sleepers, Experiments]
 claim never uses Show.wake_one except [controls.WakeButton]
 claim never uses Show.new except [theater.opening_show, Experiments]
 
@@ -45,7 +45,7 @@ live invitation = "Can you put {theater.chosen.title} to sleep? Drag the gold wa
 
 live caption = match theater.experiment {
   some(experiment) => experiments.caption(experiment)
-  none => report.headline(theater.nods, theater.chosen) else @invitation
+  none => report.headline(theater.sleepers, theater.chosen) else @invitation
 }
 
 fn plan_for_window() -> Layout {

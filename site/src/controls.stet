@@ -65,7 +65,7 @@ view Subject() {
 view WakeButton() {
   <button
     class="small"
-    disabled={not theater.running.mind_of(theater.chosen).is_asleep()}
+    disabled={not theater.show.mind_of(theater.chosen).is_asleep()}
     on.click={theater.wake_chosen()}
   >
     <Icon name={icons.bell}/>"Wake {theater.chosen.title}"
@@ -73,7 +73,7 @@ view WakeButton() {
 }
 
 view HerWatch() {
-  live reading = match theater.running.hand.grip {
+  live reading = match theater.show.hand.grip {
     :steady(rhythm) => "{rhythm} swings a minute"
     :mixed(stronger, weaker) => "{stronger} and {weaker} swings a minute at once"
     :open | :led(_) => "off"
@@ -106,7 +106,7 @@ table describe(tension: Tension) -> Str {
 }
 
 view TheCord() {
-  live tension = theater.running.cord.tension
+  live tension = theater.show.cord.tension
 
   <section>
     <h2>"The cord"</h2>
@@ -125,12 +125,12 @@ view TheCord() {
 view Sleepers() {
   <section>
     <div class="spread">
-      <h2 id="tally">"{theater.nods.size} of {Volunteer.all.size} asleep"</h2>
-      <button class="small" on.click={theater.wake()}>
+      <h2 id="tally">"{theater.sleepers.size} of {Volunteer.all.size} asleep"</h2>
+      <button class="small" on.click={theater.wake_everyone()}>
         <Icon name={icons.bell_ring}/>"Wake everyone"
       </button>
     </div>
-    <small id="sleepers">"So far: {report.names_and_times(theater.nods)}."</small>
+    <small id="sleepers">"So far: {report.names_and_times(theater.sleepers)}."</small>
   </section>
 }
 
@@ -140,7 +140,7 @@ view ChainSlider(label: Str, knot: Knot) {
   claim never uses Show.new except [theater.opening_show]
   claim never uses Show.set_length except [slide]
 
-  live length = theater.running.cord.watches[knot].length
+  live length = theater.show.cord.watches[knot].length
   live reading = "{@length} cm, prefers {chain.rhythm(@length)} swings a minute"
 
   fn slide(to: Length) {

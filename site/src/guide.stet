@@ -9,11 +9,11 @@ pub view Guide(own: Hanging) {
   live ring = Hanging {
     ..own,
     pivot: own.rest,
-    angle: @offset / F64(theater.running.own_watch().length),
+    angle: @offset / F64(theater.show.own_watch().length),
   }
 
-  if theater.running.hand.grip is :open | :led(_)
-      and not theater.running.mind_of(theater.chosen).is_asleep() {
+  if theater.show.hand.grip is :open | :led(_)
+      and not theater.show.mind_of(theater.chosen).is_asleep() {
     <circle
       id="guide"
       class.idle={not theater.is_holding}

@@ -37,7 +37,7 @@ test "of twelve equal chains the leftmost is predicted, even if the student's ma
 fn predict_from(widths: [(Rhythm, Int)]) -> Prediction {
   var rhythms = spectrum.analyze([0.0; hand.trace_size])
   for (rhythm, width) in widths {
-    rhythms.strengths[rhythm - slowest] = width * spectrum.units_a_centimeter / 10
+    rhythms.strengths[rhythm - slowest] = width * spectrum.nanometers_a_centimeter / 10
   }
 
   predict(rhythms, all_of_length(55))

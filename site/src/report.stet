@@ -17,21 +17,25 @@ pub fn names_and_times(nods: [Nod]) -> Text {
   listed(nods.map(nod => "{nod.who.title} ({timing.text(timing.tenth_after(nod.time))})"))
 }
 
-fn advice(nods: [Nod], chosen: Volunteer) -> Text {
-  if nods.any(nod => nod.who == chosen) { "Pick someone else." } else { "Now for {chosen.title}." }
+fn advice(sleepers: [Nod], chosen: Volunteer) -> Text {
+  if sleepers.any(nod => nod.who == chosen) {
+    "Pick someone else."
+  } else {
+    "Now for {chosen.title}."
+  }
 }
 
-// This is none until somebody sleeps. The nods are in the order that they happened, and `chosen` is
-// who she's aiming for now.
-pub fn headline(nods: [Nod], chosen: Volunteer) -> Text? {
-  latest = try nods.last()
-  strays = nods.filter(nod => nod.who != nod.aim).map(nod => nod.who)
-  if nods.size == Volunteer.all.size {
-    "The whole row is asleep, {nods.size - strays.size} of them on purpose."
+// This is none until somebody sleeps. The sleepers are in the order that they nodded off, and
+// `chosen` is who she's aiming for now.
+pub fn headline(sleepers: [Nod], chosen: Volunteer) -> Text? {
+  latest = try sleepers.last()
+  strays = sleepers.filter(nod => nod.who != nod.aim).map(nod => nod.who)
+  if sleepers.size == Volunteer.all.size {
+    "The whole row is asleep, {sleepers.size - strays.size} of them on purpose."
   } else if latest.who != latest.aim {
     "Oops! {latest.who.title} nodded off, and she was aiming for {latest.aim.title}."
   } else if strays.is_empty() {
-    "Bravo! {latest.who.title} nodded off, just as she meant. {advice(nods, chosen)}"
+    "Bravo! {latest.who.title} nodded off, just as she meant. {advice(sleepers, chosen)}"
   } else {
     "{latest.who.title} nodded off, as she meant. But so did {names(strays)}."
   }

@@ -32,7 +32,7 @@ pub type Scene {
   claim if @experiment is some(current) { @chosen == current.subject }
   claim @time >= 0 and if @is_waiting { @time == 0 and @show.hand.grip is :open }
   // Her changes take no time.
-  claim every method except [step, wake, begin] { @time == old @time }
+  claim every method except [step, wake_everyone, begin] { @time == old @time }
 
 pub fn Scene.new() -> Scene { Scene { show: Show() } }
 
@@ -42,7 +42,7 @@ pub spec fn Scene.carries_on_from(self, earlier: Scene) -> Bool {
     and identical(@show.hand.grip, earlier.show.hand.grip)
     and @chosen == earlier.chosen
     and @experiment == earlier.experiment
-    and earlier.show.nods.is_prefix_of(@show.nods)
+    and earlier.show.sleepers.is_prefix_of(@show.sleepers)
 }
 
 // While the clock waits, the ring goes on inviting her and nothing else moves.
@@ -65,8 +65,8 @@ pub fn Scene.step(edit self) {
   }
 
   // A nod is judged by her aim, unless an experiment is running.
-  claim every i in (old @show).nods.size..@show.nods.size {
-    nod = @show.nods[i]
+  claim every i in (old @show).sleepers.size..@show.sleepers.size {
+    nod = @show.sleepers[i]
     nod.time == @time and nod.aim == if @experiment is none { @chosen } else { nod.who }
   }
 
@@ -108,10 +108,10 @@ pub fn Scene.wake_chosen(edit self) {
   @experiment = none
 }
 
-pub fn Scene.wake(edit self) {
+pub fn Scene.wake_everyone(edit self) {
   claim @time == 0 and @is_waiting
 
-  @show.wake()
+  @show.wake_everyone()
   @motion = Flow {}
   @experiment = none
   @time = 0
@@ -121,7 +121,7 @@ pub fn Scene.wake(edit self) {
 pub fn Scene.begin(edit self, next: Experiment) {
   claim @time == 0 and not @is_waiting
 
-  @wake()
+  @wake_everyone()
   @is_waiting = false
   @show = experiments.set_up(next)
   if @show.hand.grip is :steady(rhythm) { @tempo = rhythm }

@@ -10,26 +10,26 @@ import ./watch { Watch }
 const seats = 12
 const first_tension: Tension = 6
 
-// The nods are in the order that they happened.
+// `sleepers` has the nod of each who's asleep now, in the order that they happened.
 pub type Show {
   pub readonly hand: Hand,
   pub readonly cord: Cord,
   minds: [Mind; seats],
-  pub readonly nods: List<Nod> = [],
+  pub readonly sleepers: List<Nod> = [],
 }
-  // The nods name each sleeper once, and nobody who's awake, so there are as many as sleepers.
+  // The list names each sleeper once, and nobody who's awake.
   claim every who in Volunteer.all {
-    @nods.count(nod => nod.who == who) == if @minds[Int(who)].is_asleep() { 1 } else { 0 }
+    @sleepers.count(nod => nod.who == who) == if @minds[Int(who)].is_asleep() { 1 } else { 0 }
   }
-  claim @nods.size == @minds.count(it => it.is_asleep())
+  claim @sleepers.size == @minds.count(it => it.is_asleep())
   // A sleeper sleeps until they're woken.
-  claim every method except [wake, wake_one] {
+  claim every method except [wake_everyone, wake_one] {
     every who: Volunteer {
       if (old self).mind_of(who).is_asleep() { @mind_of(who).is_asleep() }
     }
   }
   // Only time and waking change a count.
-  claim every pub method except [step, wake, wake_one] { identical(@minds, old @minds) }
+  claim every pub method except [step, wake_everyone, wake_one] { identical(@minds, old @minds) }
   // A chain or the tension changes only when it's set, and so not on waking.
   claim every method except [set_length] {
     every knot in 0..knots {
@@ -62,9 +62,12 @@ pub fn Show.step(edit self, aim: Volunteer? = none, time: Int = 0) {
   claim if @hand.grip is not :open { identical(@own_watch().offset, @hand.offset) }
 
   // Earlier nods stay as they were, and a new one has her aim at this moment, and its time.
-  claim @nods.size >= old @nods.size and @nods[..old @nods.size] == old @nods
-  claim every i in old @nods.size..@nods.size { @nods[i].aim == (aim else @nods[i].who) }
-  claim every i in old @nods.size..@nods.size { @nods[i].time == time }
+  claim @sleepers.size >= old @sleepers.size and @sleepers[..old @sleepers.size] == old @sleepers
+  claim every i in old @sleepers.size..@sleepers.size {
+    @sleepers[i].aim == (aim else @sleepers[i].who)
+  }
+
+  claim every i in old @sleepers.size..@sleepers.size { @sleepers[i].time == time }
 
   @hand.step()
   @cord.step(@hand.held_at())
@@ -84,7 +87,7 @@ pub fn Show.step(edit self, aim: Volunteer? = none, time: Int = 0) {
 
 fn Show.follow_watch(edit self, who: Volunteer, aim: Volunteer, time: Int) {
   next = @mind_of(who).following(@watch_of(who).offset)
-  if next.is_asleep() and not @mind_of(who).is_asleep() { @nods.push(Nod { who, aim, time }) }
+  if next.is_asleep() and not @mind_of(who).is_asleep() { @sleepers.push(Nod { who, aim, time }) }
   @minds[Int(who)] = next
 }
 
@@ -99,7 +102,7 @@ pub spec fn Show.differs_only_in_chain(self, earlier: Show, knot: Knot) -> Bool 
     and @cord.tension == earlier.cord.tension
     and identical(@hand, earlier.hand)
     and identical(@minds, earlier.minds)
-    and @nods == earlier.nods
+    and @sleepers == earlier.sleepers
 }
 
 pub spec fn Show.differs_only_in_tension(self, earlier: Show) -> Bool {
@@ -111,7 +114,7 @@ pub spec fn Show.differs_only_in_grip(self, earlier: Show) -> Bool {
   identical(@cord, earlier.cord)
     and identical(@hand.path, earlier.hand.path)
     and identical(@minds, earlier.minds)
-    and @nods == earlier.nods
+    and @sleepers == earlier.sleepers
 }
 
 pub spec fn Show.has_settings_of(self, earlier: Show) -> Bool {
@@ -148,7 +151,7 @@ pub fn Show.set_grip(edit self, grip: Grip) {
 }
 
 // Wakes everyone and stills every watch, or they'd only drop off again.
-pub fn Show.wake(edit self) {
+pub fn Show.wake_everyone(edit self) {
   // A swing that was under way is forgotten too, so it can't count toward the next sleep.
   claim every who: Volunteer { @mind_of(who).streak == 0 and @mind_of(who).farthest == 0.0 }
   claim every it in @cord.watches { it.offset == 0.0 and it.speed == 0.0 }
@@ -161,7 +164,7 @@ pub fn Show.wake(edit self) {
   @cord.kept_tugs = none
   @hand = Hand()
   @minds = [Mind(); seats]
-  @nods = []
+  @sleepers = []
 }
 
 // Waking one person leaves everyone else as they were, and the other sleepers in their order.
@@ -176,7 +179,7 @@ pub spec fn Show.differs_only_in_person(self, earlier: Show, who: Volunteer) -> 
 
   are_watches_kept
     and are_minds_kept
-    and @nods.filter(nod => nod.who != who) == earlier.nods.filter(nod => nod.who != who)
+    and @sleepers.filter(nod => nod.who != who) == earlier.sleepers.filter(nod => nod.who != who)
     and @has_settings_of(earlier)
     and identical(@hand, earlier.hand)
 }
@@ -193,14 +196,14 @@ pub spec fn Show.is_at_rest(self, who: Volunteer) -> Bool {
 pub fn Show.wake_one(edit self, who: Volunteer) {
   claim @is_at_rest(who) and @differs_only_in_person(old self, who)
 
-  prove @nods.filter(nod => nod.who != who).size
-      == @nods.size - @nods.count(nod => nod.who == who) by {
-    one_leaves(@nods, who)
+  prove @sleepers.filter(nod => nod.who != who).size
+      == @sleepers.size - @sleepers.count(nod => nod.who == who) by {
+    one_leaves(@sleepers, who)
   }
 
   @cord.stop(who.knot)
   @minds[Int(who)] = Mind()
-  @nods.retain(nod => nod.who != who)
+  @sleepers.retain(nod => nod.who != who)
 }
 
 proof fn one_leaves(nods: [Nod], who: Volunteer) {

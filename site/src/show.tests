@@ -91,7 +91,7 @@ test "a watch that's let go and caught again doesn't jump" {
 
 test "those who are woken stay awake" {
   var show = swayed_at(93, 30)
-  show.wake()
+  show.wake_everyone()
   run(edit show, 20)
   expect sleepers(show).is_empty()
 }
@@ -115,14 +115,14 @@ test "waking any one of a sleeping row leaves the other eleven as they were" {
       expect show.watch_of(other) == before.watch_of(other)
     }
 
-    place = before.nods.find_where(nod => nod.who == who) else panic("everyone has nodded")
-    expect show.nods == before.nods[..place] + before.nods[place + 1..]
+    place = before.sleepers.find_where(nod => nod.who == who) else panic("everyone has nodded")
+    expect show.sleepers == before.sleepers[..place] + before.sleepers[place + 1..]
   }
 }
 
 test "one who's woken needs ten new wide swings, and then goes last with a new aim and time" {
   var show = crowd_asleep()
-  first = show.nods[0].who
+  first = show.sleepers[0].who
   show.wake_one(first)
   var counts: List<Int> = [0]
   for _ in 0..30 * ticks_a_second {
@@ -131,12 +131,13 @@ test "one who's woken needs ten new wide swings, and then goes last with a new a
   }
 
   expect counts == [0, 1, 2, 3, 4, 5, 6, 7, 8, 9, 10]
-  expect show.nods.size == seats and show.nods.last() == Nod { who: first, aim: :kiko, time: 9999 }
+  expect show.sleepers.size == seats
+    and show.sleepers.last() == Nod { who: first, aim: :kiko, time: 9999 }
 }
 
 test "waking everyone just after one person leaves the cord at rest" {
   var show = crowd_asleep()
   show.wake_one(:dev)
-  show.wake()
+  show.wake_everyone()
   expect show.cord.drawn_tugs().all(tug => tug == 0.0)
 }

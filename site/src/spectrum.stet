@@ -5,10 +5,10 @@ import ./hand { Trace, samples_a_second, trace_size }
 
 // A strength is how far a rhythm moves the hand each way. It's a whole number of nanometers, so
 // that comparing two is exact.
-pub const units_a_centimeter = 10_000_000
+pub const nanometers_a_centimeter = 10_000_000
 
 // Anything under a centimeter is a tremor, and doesn't count as a rhythm.
-pub const faintest = units_a_centimeter
+pub const faintest = nanometers_a_centimeter
 
 // The trace fades in and out, or its cut ends would show up as rhythms of their own.
 const fade: List<F64> =
@@ -33,7 +33,7 @@ pub fn analyze(trace: Trace) -> Spectrum {
   var strengths = [0; fastest - slowest + 1], phases = [0.0; fastest - slowest + 1]
   for rhythm in slowest..=fastest {
     wave = measure(samples, rhythm)
-    strengths[rhythm - slowest] = (wave.width * F64(units_a_centimeter)).to_int_clamped()
+    strengths[rhythm - slowest] = (wave.width * F64(nanometers_a_centimeter)).to_int_clamped()
     phases[rhythm - slowest] = wave.phase
   }
 
@@ -63,7 +63,7 @@ fn measure(samples: [F64], rhythm: Rhythm) -> Wave {
 pub fn Spectrum.strength(self, rhythm: Rhythm) -> Int { @strengths[rhythm - slowest] }
 
 pub fn Spectrum.wave(self, rhythm: Rhythm) -> Wave {
-  width = F64(@strength(rhythm)) / F64(units_a_centimeter)
+  width = F64(@strength(rhythm)) / F64(nanometers_a_centimeter)
   Wave { rhythm, width, phase: @phases[rhythm - slowest] }
 }
 

@@ -23,7 +23,7 @@ pub view Stage(plan: Layout) {
   // Nor does it ever start a new show.
   claim before Show.new() { false }
 
-  live hangings = plan.hang(theater.running.cord)
+  live hangings = plan.hang(theater.show.cord)
 
   <svg
     id="stage"
@@ -41,7 +41,7 @@ pub view Stage(plan: Layout) {
   >
     <Boards width={plan.width}/>
     for who in Volunteer.all {
-      state = theater.running.mind_of(who)
+      state = theater.show.mind_of(who)
       <Sitter who={who} hanging={@hangings[who.knot]} state={state}/>
       <Nameplate who={who} plan={plan} state={state} is_chosen={who == theater.chosen}/>
     }

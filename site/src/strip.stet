@@ -44,11 +44,11 @@ pub view Prediction() {
 }
 
 view Verdict(who: Volunteer, rhythm: Rhythm) {
-  live own = chain.rhythm(theater.running.watch_of(who).length)
+  live own = chain.rhythm(theater.show.watch_of(who).length)
 
   "Predicted sleeper: "
   <strong style.color={looks.of(who).color}>{who.title}</strong>
-  if theater.running.mind_of(who).is_asleep() {
+  if theater.show.mind_of(who).is_asleep() {
     " (already asleep)"
   } else if (rhythm - @own).abs() > @own / 10 {
     " (a long shot)"
@@ -134,7 +134,7 @@ view Pins(width: F64) {
   live sleeper = theater.predicted.sleeper()
   live front_to_back = Volunteer.all.sorted_by(who => who != @sleeper)
   live places = @front_to_back.map(who => {
-    along_strip(chain.swings_a_minute(theater.running.watch_of(who).length)) * width
+    along_strip(chain.swings_a_minute(theater.show.watch_of(who).length)) * width
   })
 
   live rows = plot.rows(@places, 16.0)

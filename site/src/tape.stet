@@ -23,8 +23,9 @@ pub type Tape {
   // The earliest moment that she can go back to.
   pub readonly first_tenth: Int = 0,
 
-  // Each nod from there to the present, in order, even if that sleeper has since been woken.
-  pub readonly nods: List<Nod> = [],
+  // The slider has a mark for each nod from there to the present, in order, even if that sleeper
+  // has since been woken.
+  pub readonly marks: List<Nod> = [],
 
   // What was there at each tick before the present. It's only for proofs, and isn't stored.
   pub readonly past: ProofOnly<List<Scene>> = proof_only([]),
@@ -39,8 +40,8 @@ pub type Tape {
   // Nothing is kept from more than 121 seconds ago, and at most one scene for each tick since.
   claim @first_tenth >= 0 and 0 <= @past.size / ticks_a_tenth - @first_tenth <= 1200
   claim every time, _ in @stills { oldest_still(@first_tenth) <= time < @past.size }
-  // No nod is kept from before the slider's left end, or from a future that she has replaced.
-  claim every nod in @nods { (@first_tenth - 1) * ticks_a_tenth < nod.time <= @past.size }
+  // No mark is kept from before the slider's left end, or from a future that she has replaced.
+  claim every nod in @marks { (@first_tenth - 1) * ticks_a_tenth < nod.time <= @past.size }
   // Each moment on the tape can be had again, and so can the present once it has passed.
   claim can_replay(@stills, @past, oldest_still(@first_tenth))
   claim @is_changed
@@ -86,7 +87,7 @@ pub fn Tape.is_on_a_tenth(self) -> Bool { @shown.time % ticks_a_tenth == 0 }
 pub spec fn Tape.has_lost_nothing_of(self, earlier: Tape) -> Bool {
   identical(@past, earlier.past)
     and identical(@present(), earlier.present())
-    and @nods == earlier.nods
+    and @marks == earlier.marks
     and @first_tenth == earlier.first_tenth
 }
 
@@ -99,7 +100,7 @@ pub spec fn Tape.has_at_most_run_on_from(self, earlier: Tape) -> Bool {
       and identical(@past[was], earlier.present())
       and @present().carries_on_from(earlier.present())
       and @first_tenth == max(earlier.first_tenth, @past.size / ticks_a_tenth - 1200)
-      and every nod in earlier.nods { @nods.has(nod) or tenth_after(nod.time) < @first_tenth })
+      and every nod in earlier.marks { @marks.has(nod) or tenth_after(nod.time) < @first_tenth })
 }
 
 // All before the moment that she was looking at is as it was, and as far within reach.
@@ -108,7 +109,7 @@ pub spec fn Tape.keeps_the_past_of(self, earlier: Tape) -> Bool {
   @shown.time == time
     and @first_tenth == earlier.first_tenth
     and identical(@past[..time], earlier.past[..time])
-    and every nod in earlier.nods { nod.time > time or @nods.has(nod) }
+    and every nod in earlier.marks { nod.time > time or @marks.has(nod) }
 }
 
 fn second_before(time: Int) -> Int { time - time % ticks_a_second }
@@ -159,11 +160,11 @@ fn Tape.record(edit self) {
   if @is_changed or @shown.time % ticks_a_second == 0 { @stills[@shown.time] = @shown }
   @is_changed = false
   @past = proof_only(@past + [@shown])
-  already_asleep = @shown.show.nods.size
+  already_asleep = @shown.show.sleepers.size
   @shown = stepped(@shown)
   @first_tenth = max(@first_tenth, tenth_before(@shown.time) - span)
-  @nods.extend(@shown.show.nods[already_asleep..])
-  @nods.retain(nod => tenth_after(nod.time) >= @first_tenth)
+  @marks.extend(@shown.show.sleepers[already_asleep..])
+  @marks.retain(nod => tenth_after(nod.time) >= @first_tenth)
   if @shown.time % ticks_a_second == 0 {
     oldest = second_before(@first_tenth * ticks_a_tenth)
     @stills.retain((time, _) => time >= oldest)
@@ -206,7 +207,7 @@ pub fn Tape.amend(edit self, take changed: Scene) {
   claim identical(@shown, changed) and not @is_looking_back() and @keeps_the_past_of(old self)
 
   if @is_looking_back() { @stills.retain((time, _) => time < changed.time) }
-  @nods.retain(nod => nod.time <= changed.time)
+  @marks.retain(nod => nod.time <= changed.time)
   @past = proof_only(@past[..changed.time])
   @set_aside = none
   @is_changed = true

@@ -35,7 +35,7 @@ fn changed(take scene: Scene, change: Change) -> Scene {
 fn expect_same(a: Scene, b: Scene) {
   expect (a.time, a.chosen, a.tempo, a.experiment) == (b.time, b.chosen, b.tempo, b.experiment)
   expect a.guide_phase == b.guide_phase and a.motion == b.motion
-  expect a.show.cord == b.show.cord and a.show.nods == b.show.nods
+  expect a.show.cord == b.show.cord and a.show.sleepers == b.show.sleepers
   expect a.show.hand.grip == b.show.hand.grip and a.show.hand.offset == b.show.hand.offset
   expect a.show.hand.trace == b.show.hand.trace
   expect Volunteer.all.all(who => a.show.mind_of(who) == b.show.mind_of(who))
@@ -110,7 +110,7 @@ fn follow_diary(experiment: Experiment, steps: [Step], long_run: Int = 0) {
     expect tape.is_looking_back() == (diary.shown < diary.present)
     expect tape.first_tenth == max(diary.latest / 24 - 1200, 0)
     expect tape.last_tenth() == diary.present / 24
-    expect tape.nods.map(nod => (nod.who, nod.time))
+    expect tape.marks.map(nod => (nod.who, nod.time))
       == diary.nods(opening(experiment)).filter(((_, time)) => time > (tape.first_tenth - 1) * 24)
   }
 }

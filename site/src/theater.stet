@@ -1,4 +1,4 @@
-// The page's state: the show that's running, and the ways to change it.
+// The page's state, and the ways to change it.
 import ./cast { Volunteer }
 import ./chain { Length }
 import ./cord { Knot, Tension }
@@ -27,7 +27,8 @@ pub var is_paused = false
 // A change made in a pause belongs to the time that the clock shows, however the pause came about.
 tested claim if @is_paused { @tape.is_on_a_tenth() }
 
-pub live running = @tape.shown.show
+// These follow the moment that's shown, whether it's playing, paused or past.
+pub live show = @tape.shown.show
 pub live motion = @tape.shown.motion
 pub live chosen = @tape.shown.chosen
 pub live tempo = @tape.shown.tempo
@@ -37,14 +38,14 @@ pub live guide_phase = @tape.shown.guide_phase
 // In tenths of a second.
 pub live clock = timing.tenth_before(@tape.shown.time)
 
-pub live chosen_length = @running.watch_of(@chosen).length
-pub live is_holding = @running.hand.grip is not :open
-pub live nods = @running.nods
+pub live chosen_length = @show.watch_of(@chosen).length
+pub live is_holding = @show.hand.grip is not :open
+pub live sleepers = @show.sleepers
 
 // The trace changes less often than the show, so naming it saves analyzing it on every frame.
-pub live trace = @running.hand.trace
+pub live trace = @show.hand.trace
 pub live rhythms = analyze(@trace)
-pub live predicted = predict(@rhythms, @running.cord)
+pub live predicted = predict(@rhythms, @show.cord)
 
 task keep_time {
   var last_frame = await Window.next_frame(), owed = 0.0
@@ -188,13 +189,13 @@ pub fn wake_chosen() {
   change((edit scene) => scene.wake_chosen())
 }
 
-pub fn wake() {
+pub fn wake_everyone() {
   claim @tape.shown.show.has_settings_of(old @tape.shown.show)
   claim every who: Volunteer { @tape.shown.show.mind_of(who).streak == 0 }
   claim @tape.past.is_empty() and @speed == old @speed and @is_paused == old @is_paused
 
   var scene = @tape.shown
-  scene.wake()
+  scene.wake_everyone()
   @tape = Tape(scene)
 }
 

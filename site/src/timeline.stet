@@ -12,7 +12,7 @@ const mark_gap = 6.0
 
 // These are the tape's, so a nod keeps its mark while she looks at a time before it, and after its
 // sleeper is woken.
-live nods = theater.tape.nods
+live marks = theater.tape.marks
 
 pub view Timeline() {
   live first = theater.tape.first_tenth
@@ -49,11 +49,11 @@ pub view Warning() {
 
 // Marks that would cover each other stand side by side, and each one's stem points to its time.
 view Marks(first: Int, last: Int) {
-  live places = @nods.map(nod => percent_along(tenth_after(nod.time), first, last))
+  live places = @marks.map(nod => percent_along(tenth_after(nod.time), first, last))
   live heads = plot.spread(@places, mark_gap, 100.0)
 
-  <svg id="nods" role="img" aria-label="Nods on the slider: {report.names_and_times(@nods)}">
-    for i, nod in @nods key i {
+  <svg id="nods" role="img" aria-label="Nods on the slider: {report.names_and_times(@marks)}">
+    for i, nod in @marks key i {
       head = "{@heads[i].to_fixed(2)}%"
       <g class="nod nod-{nod.who.name}" style.color={looks.of(nod.who).color}>
         <line x1={head} y1="14" x2="{@places[i].to_fixed(2)}%" y2="24"/>
