@@ -9,10 +9,6 @@ main {
   padding: 0.75rem 1.25rem 3rem;
 }
 
-header { grid-column: 1 / -1; display: flex; flex-wrap: wrap; align-items: baseline; gap: 0 1rem; }
-h1 { margin: 0; color: var(--gold); font-size: 1.9rem; font-weight: 500; letter-spacing: 0; }
-header p { margin: 0; color: var(--dim); font: italic 1.1rem var(--font-heading); }
-
 .theater, aside { border: 1px solid var(--rule); border-radius: 15px; background: var(--panel); }
 
 .theater {
@@ -27,8 +23,6 @@ header p { margin: 0; color: var(--dim); font: italic 1.1rem var(--font-heading)
     "prediction prediction" / auto minmax(0, 1fr);
   align-content: start;
 }
-
-.pinned { display: contents; }
 
 #caption {
   grid-area: caption;
@@ -54,8 +48,6 @@ aside {
 
 @media (max-width: 999px) {
   main { grid-template-columns: minmax(0, 1fr); padding-inline: 0.5rem; }
-  h1 { font-size: 1.6rem; }
-  header p { font-size: 0.95rem; }
 }
 
 /* A longer caption mustn't move the stage out from under a finger. */
@@ -65,7 +57,6 @@ aside {
 
 @media (max-width: 699px) {
   .theater { display: block; }
-  .pinned { display: block; }
 }
 
 @media (max-width: 479px) {
@@ -74,9 +65,4 @@ aside {
   /* The stage can stick only within its parent's box, so that has to be the whole page. */
   main { display: block; }
   .theater { display: contents; }
-}
-
-/* On a phone the controls are far below, so these stay in view while they're used. */
-@media (max-width: 479px) and (min-height: 640px) {
-  .pinned { position: sticky; top: 0; z-index: 1; background: var(--night); box-shadow: 0 4px 12px #0008; }
 }

@@ -1,29 +1,29 @@
 // The Hypnotist's Watches: sway one watch, and see which of a dozen others answers.
-import ./controls { Controls, Experiments }
+import ./controls { Controls }
 import ./experiments
 import ./explanation { Explanation }
 import ./gestures
+import ./header { Header }
 import ./history { History }
 import ./layout { Layout }
+import ./pinned { Pinned }
 import ./report
 import ./show { Show }
-import ./stage { Stage }
-import ./strip { Prediction, Strip }
+import ./strip { Strip }
 import ./tape { Tape }
 import ./theater
-import ./timeline { Timeline, Warning }
-import ./transport { Transport }
+import ./timeline { Timeline }
 
 // These say which parts of the page may change or reset the show, and cover handlers that are added
 // later. The two that change a chain have claims of their own, that they leave the rest alone.
-claim never uses Show.set_length except [controls.ChainSlider, gestures.move, Experiments]
-claim never uses Show.set_tension except [controls.TheCord, Experiments]
-claim never uses Show.wake_everyone except [controls.Sleepers, Experiments]
+claim never uses Show.set_length except [controls.ChainSlider, gestures.move, header.Experiments]
+claim never uses Show.set_tension except [controls.TheCord, header.Experiments]
+claim never uses Show.wake_everyone except [controls.Sleepers, header.Experiments]
 claim never uses Show.wake_one except [controls.WakeButton]
-claim never uses Show.new except [theater.opening_show, Experiments]
+claim never uses Show.new except [theater.opening_show, header.Experiments]
 
 // Only a fresh start forgets the past, and only a change of hers replaces any of it.
-claim never uses Tape.new except [theater.opening_show, controls.Sleepers, Experiments]
+claim never uses Tape.new except [theater.opening_show, controls.Sleepers, header.Experiments]
 
 claim never uses Tape.amend except [
   theater.choose,
@@ -61,19 +61,10 @@ task follow_window {
 
 view Page() {
   <main>
-    <header>
-      <h1>"The Hypnotist’s Watches"</h1>
-      <p>"Sway one watch, and see who nods off."</p>
-      <Experiments/>
-    </header>
+    <Header/>
     <div class="theater">
       <p id="caption" role="status">{@caption}</p>
-      <div class="pinned">
-        <Stage plan={@plan}/>
-        <Transport/>
-        <Prediction/>
-        <Warning/>
-      </div>
+      <Pinned plan={@plan}/>
       <Timeline/>
       <Strip plan={@plan}/>
     </div>

@@ -11,12 +11,3 @@ button.small:enabled:hover { background: #ffffff22; }
 select { width: 9rem; background-color: var(--night); font-weight: 600; }
 .reading { font-variant-numeric: tabular-nums; }
 #sleepers { min-height: 2lh; }
-
-.experiments { display: flex; flex-wrap: wrap; align-items: center; gap: 0.35rem; margin-left: auto; }
-button.small[aria-pressed="true"] { border-color: var(--gold); color: var(--gold); }
-
-@media (max-width: 699px) {
-  .experiments { margin: 0.5rem 0 0; gap: 0.25rem; }
-  .experiments button { padding-inline: 0.5rem; font-size: 0.8rem; }
-  .experiments small { display: none; }
-}

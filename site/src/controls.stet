@@ -1,9 +1,8 @@
-// The controls beside the stage.
+// The panel of controls beside the stage.
 import icons { Icon }
 import ./cast { Volunteer }
 import ./chain { Length, longest, shortest }
 import ./cord { Knot, Tension, middle, tightest }
-import ./experiments { Experiment }
 import ./looks
 import ./report
 import ./show { Show }
@@ -15,24 +14,6 @@ pub view Controls() {
   <HerWatch/>
   <TheCord/>
   <Sleepers/>
-}
-
-pub view Experiments() {
-  <div class="experiments" role="group" aria-label="Experiments">
-    <small>"Try"</small>
-    for experiment in Experiment.all {
-      <button
-        class="small"
-        aria-pressed={theater.experiment == experiment}
-        on.click={theater.begin(experiment)}
-      >
-        {experiment.title}
-      </button>
-    }
-    <button class="small ghost" on.click={theater.start_over()}>
-      <Icon name={icons.rotate_ccw}/>"Start over"
-    </button>
-  </div>
 }
 
 view Subject() {

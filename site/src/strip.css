@@ -10,15 +10,6 @@ section {
 h2 { margin-bottom: 0.3rem; }
 svg { display: block; width: 100%; overflow: visible; }
 
-p {
-  grid-area: prediction;
-  box-sizing: content-box;
-  margin: 0;
-  padding: 0 0.9rem 0.65rem;
-  text-align: center;
-  font-variant-numeric: tabular-nums;
-}
-
 text { fill: currentColor; font-size: 11.5px; text-anchor: middle; }
 polyline { fill: none; stroke: currentColor; stroke-width: 1.6; stroke-linejoin: round; }
 .row-name { text-anchor: end; }
@@ -38,14 +29,8 @@ polyline { fill: none; stroke: currentColor; stroke-width: 1.6; stroke-linejoin:
 .predicted circle { fill: currentColor; stroke-width: 4; }
 .predicted text { fill: var(--night); }
 
-/* The sentence changes as she sways, and mustn't move the controls under it. */
-@media (max-width: 759px) {
-  p { min-height: 2lh; align-content: center; }
-}
-
 @media (max-width: 699px) {
   section { grid-template-columns: minmax(0, 1fr); }
   small { display: block; }
   .movement { order: 1; }
-  p { min-height: 3lh; padding-bottom: 0.2rem; }
 }

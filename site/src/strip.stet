@@ -1,6 +1,6 @@
-// The strip under the stage, which breaks the hand's movement into rhythms and names the sleeper.
+// The strip under the stage, which breaks the hand's movement into rhythms.
 import ./cast { Volunteer }
-import ./chain { Rhythm, fastest, slowest }
+import ./chain { fastest, slowest }
 import ./hand { recent_seconds }
 import ./layout { Layout, Point }
 import ./looks
@@ -31,29 +31,6 @@ pub view Strip(plan: Layout) {
       <Rhythms peaks={@main_peaks} width={if plan == :wide { 640.0 } else { 370.0 }}/>
     </div>
   </section>
-}
-
-pub view Prediction() {
-  <p id="prediction">
-    match theater.predicted {
-      :too_faint => "Her hand has no rhythm, so nobody is predicted."
-      :drifting => "Her hand is only drifting, so nobody is predicted."
-      :matched(who, rhythm) => <Verdict who={who} rhythm={rhythm}/>
-    }
-  </p>
-}
-
-view Verdict(who: Volunteer, rhythm: Rhythm) {
-  live own = chain.rhythm(theater.show.watch_of(who).length)
-
-  "Predicted sleeper: "
-  <strong style.color={looks.of(who).color}>{who.title}</strong>
-  if theater.show.mind_of(who).is_asleep() {
-    " (already asleep)"
-  } else if (rhythm - @own).abs() > @own / 10 {
-    " (a long shot)"
-  }
-  ". The strongest rhythm is {rhythm}, and the nearest chain prefers {@own}."
 }
 
 // The hand's trace, and under it the two strongest of the plain waves that add up to it.

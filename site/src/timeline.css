@@ -1,8 +1,8 @@
 .timeline { grid-area: timeline; display: grid; padding: 0.2rem 0.9rem 0; }
 input { width: 100%; margin: 0; accent-color: var(--gold); }
 
-/* The warning goes as she makes a change, and mustn't move the slider that she's making it with. */
-small {
+/* This keeps its line while she's looking back, when the warning in pinned.css takes its place. */
+.note {
   grid-area: note;
   display: block;
   box-sizing: content-box;
@@ -10,12 +10,6 @@ small {
   padding-bottom: 0.2rem;
   line-height: 1rem;
   text-align: center;
-}
-
-#looking-back { color: var(--gold); }
-
-@media (max-width: 379px) {
-  #looking-back { min-height: 2lh; }
 }
 
 /* The middle of the slider's thumb stops short of each end by half its width. */

@@ -35,15 +35,8 @@ pub view Timeline() {
       on.slide={gestures.go_to(value)}
     />
   </div>
-  <small>
+  <small class="note">
     if not @is_looking_back { "Time, for up to two minutes back" }
-  </small>
-}
-
-// This stays with the stage on a phone. On a wide screen it takes the place of the slider's note.
-pub view Warning() {
-  <small id="looking-back" role="status">
-    if theater.tape.is_looking_back() { "Looking back. A change here replaces what came after." }
   </small>
 }
 
