@@ -1,9 +1,6 @@
-// Where the people on the stage are, and whether a press is on anyone.
-import ./cord { Cord, Knot, knots, middle }
-import ./layout { Hanging, Layout, Point, case_radius, gold_size, watch_under }
-
-// A press that's this near a watch or a person is just beside them.
-const beside = 12.0
+// Where the people on the stage are, and roughly what room they take up.
+import ./cord { Knot, knots, middle }
+import ./layout { Hanging, Point, case_radius, gold_size }
 
 pub fn sitter_head(hanging: Hanging) -> Point { hanging.home().moved(0.0, 48.0) }
 pub fn student_head(own: Hanging) -> Point { own.home().moved(0.0, 58.0) }
@@ -31,13 +28,26 @@ fn Arm.along(self, share: F64) -> Point {
   }
 }
 
-data Disc { knot: Knot, center: Point, radius: F64 }
+// These discs have to cover what `Head` and `Body` draw in people.stet, so change them together.
+// `down` is from the middle of the head, whose disc has room for the hair.
+table Part | down: F64 | radius: F64 {
+  head     | 0.0       | 27.0
+  body     | 40.0      | 23.0
+  legs     | 68.0      | 22.0
+}
+
+// The student's arm is a row of discs, each the size of the hand that people.stet closes on the
+// watch.
+pub const fist_radius = 9.0
+const discs_an_arm = 10
+
+pub data Disc { knot: Knot, center: Point, radius: F64 }
 
 // This is negative inside the disc.
-fn Disc.gap_to(self, point: Point) -> F64 { @center.distance_to(point) - @radius }
+pub fn Disc.gap_to(self, point: Point) -> F64 { @center.distance_to(point) - @radius }
 
-// Roughly what's drawn of each watch, head, body and pair of legs, and of the student's arm.
-fn discs(hangings: [Hanging], is_holding: Bool) -> List<Disc> {
+// Roughly what's drawn of each watch and person. Chains, stools' poles and books have none.
+pub fn discs(hangings: [Hanging], is_holding: Bool) -> List<Disc> {
   var found = List<Disc>()
   for knot in 0..knots {
     hanging = hangings[knot]
@@ -48,30 +58,17 @@ fn discs(hangings: [Hanging], is_holding: Bool) -> List<Disc> {
     }
 
     found.push(Disc { knot, center: hanging.center(), radius: case_radius * size })
-    for (down, radius) in [(0.0, 27.0), (40.0, 23.0), (68.0, 22.0)] {
-      found.push(Disc { knot, center: head.moved(0.0, down), radius })
+    for part in Part.all {
+      found.push(Disc { knot, center: head.moved(0.0, part.down), radius: part.radius })
     }
   }
 
   own = hangings[middle]
-  for step in 1..=10 {
-    spot = arm(own, is_holding).along(F64(step) / 10.0)
-    found.push(Disc { knot: middle, center: student_head(own).moved(spot.x, spot.y), radius: 9.0 })
+  for step in 1..=discs_an_arm {
+    spot = arm(own, is_holding).along(F64(step) / F64(discs_an_arm))
+    center = student_head(own).moved(spot.x, spot.y)
+    found.push(Disc { knot: middle, center, radius: fist_radius })
   }
 
   found
-}
-
-// The knot whose watch, name or person a press is on, or just beside. A chain, a stool's pole and
-// the student's books are nobody.
-pub fn knot_touched(plan: Layout, point: Point, cord: Cord, is_holding: Bool) -> Knot? {
-  if plan.name_under(point) is some(who) { return who.knot }
-  hangings = plan.hang(cord)
-  if watch_under(point, hangings) is some(knot) { return knot }
-  parts = discs(hangings, is_holding)
-
-  // The student's hand can pass in front of a volunteer.
-  if parts.any(disc => disc.knot == middle and disc.gap_to(point) < 0.0) { return middle }
-  nearest = try parts.min_by(disc => disc.gap_to(point))
-  if nearest.gap_to(point) <= beside { nearest.knot } else { none }
 }

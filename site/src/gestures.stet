@@ -2,11 +2,10 @@
 import ./cast { Volunteer }
 import ./chain { Length, longest, shortest }
 import ./cord { Knot, middle }
-import ./figures
 import ./hand { steady_width }
 import ./layout { Layout, Point, units_a_centimeter }
+import ./presses { knot_pressed }
 import ./show { Show }
-import ./tape { Tape }
 import ./theater
 import ./timing { Speed }
 import ./watch { reach }
@@ -42,17 +41,6 @@ fn on_stage(event: PointerEvent, plan: Layout) -> Point {
   Point { x: event.x * scale, y: event.y * scale }
 }
 
-// While she's looking back, a stray press would cost all that came after, so it has to be on
-// someone.
-fn knot_pressed(event: PointerEvent, plan: Layout, tape: Tape) -> Knot? {
-  (point, show) = (on_stage(event, plan), tape.shown.show)
-  if tape.is_looking_back() {
-    figures.knot_touched(plan, point, show.cord, show.hand.grip is not :open)
-  } else {
-    plan.knot_under(point, show.cord)
-  }
-}
-
 pub fn press(event: PointerEvent, plan: Layout) {
   claim theater.tape.shown.show.differs_only_in_grip(old theater.tape.shown.show)
 
@@ -62,7 +50,8 @@ pub fn press(event: PointerEvent, plan: Layout) {
   }
 
   // A press on nobody changes nothing, and starts no drag that could.
-  claim if event.button == 0 and knot_pressed(event, plan, old theater.tape) is none {
+  claim if event.button == 0
+      and knot_pressed(plan, on_stage(event, plan), old theater.tape) is none {
     identical(theater.tape, old theater.tape)
       and theater.is_paused == old theater.is_paused
       and theater.speed == old theater.speed
@@ -71,7 +60,7 @@ pub fn press(event: PointerEvent, plan: Layout) {
 
   if event.button != 0 { return }
   point = on_stage(event, plan)
-  knot = knot_pressed(event, plan, theater.tape) else {
+  knot = knot_pressed(plan, point, theater.tape) else {
     _ = @drags.swap_remove(event.id)
     return
   }

@@ -1,13 +1,11 @@
-import test_tabs { BoundingBox, BrowserTab, becomes_true, css, wait }
+import test_tabs { BrowserTab, becomes_true, css, wait }
 import ./cast { Volunteer }
 import ./helpers {
-  drop, ends, expect_trial_kept, lean, marks, moment, numbers, open_busy_page, open_page,
-  open_phone, pace, readings, run_trial, run_until, sleepers, so_far, sway, swings_and_counts,
-  widest_lean,
+  drop, ends, lean, marks, moment, open_busy_page, open_page, pace, readings, run_trial, run_until,
+  sleepers, so_far, sway, swings_and_counts, widest_lean,
 }
 import ./pointers {
-  Pointer, books, curtain_by, drawn, face_of, gold_watch, lift, move_to, pole_of, press_at,
-  press_down, spot_in,
+  books, curtain_by, face_of, gold_watch, lift, move_to, pole_of, press_at, press_down,
 }
 
 with test_tabs
@@ -245,136 +243,6 @@ test "Space doesn't scroll the page, and Tab still leaves the stage" {
   expect tab.bounding_box(css("#stage")).y == top and tab.is_focused(css("#stage"))
   tab.press("tab")
   expect not tab.is_focused(css("#stage"))
-}
-
-test "the ends of a name don't aim for the neighbor, on a phone or in a narrow window" {
-  set_time_limit(3m)
-  pointer = each(Pointer.finger, :mouse)
-  tab = if pointer == :finger { open_phone() } else { open_page() }
-  if pointer == :mouse { tab.resize(690, 800) }
-  tab.type("Aim for", "Jonah")
-  tab.click("Sway at Jonah’s rhythm")
-  wait(19s)
-  run_until(tab, 20.0)
-  tab.type("Time", "5.0")
-  for across in [0.08, 0.9] {
-    press_at(tab, spot_in(drawn(tab, "#plate-jonah text")[0], across, 0.5), pointer)
-    expect tab.value("Aim for") == "jonah" and ends(tab) == [0.0, 20.0]
-  }
-
-  for name in ["basil", "greta"] {
-    press_at(tab, spot_in(drawn(tab, "#plate-{name} text")[0], 0.93, 0.5), pointer)
-    expect tab.value("Aim for") == name
-  }
-}
-
-// The names are measured as they're drawn, so this holds in whatever font the browser has.
-test "every name aims for its owner, out to the corners of its letters, at every width" {
-  set_time_limit(3m)
-  (width, pointer) = each((320, Pointer.finger), (699, :mouse), (700, :finger), (1280, :mouse))
-  tab = open_page()
-  tab.resize(width, 800)
-  names = drawn(tab, "[id^=plate-] text")
-  for (across, down) in [(0.0, 0.25), (1.0, 0.25), (0.0, 0.8), (1.0, 0.8)] {
-    for seat, who in Volunteer.all {
-      press_at(tab, spot_in(names[seat], across, down), pointer)
-      expect tab.value("Aim for") == who.name
-    }
-  }
-}
-
-test "while she's looking back, a press on the curtain only gives the stage the focus" {
-  set_time_limit(3m)
-  tab = open_page()
-  run_trial(tab)
-  seen = moment(tab)
-  corner = Point { x: 1190.0, y: 10.0 }
-  word = spot_in(drawn(tab, "#paused")[0], 0.5, 0.5)
-  between_poles = pole_of(tab, :ada).moved(37.0, 20.0)
-  for spot in [corner, word, between_poles, curtain_by(tab, :ada)] {
-    press_at(tab, spot)
-    expect_trial_kept(tab)
-  }
-
-  press_at(tab, corner, to: Point { ..corner, y: 300.0 })
-  expect_trial_kept(tab)
-  expect moment(tab) == seen
-  tab.press("p")
-  wait(14s)
-  run_until(tab, 20.0)
-  expect so_far(tab) == "So far: Edith (19.8 s)."
-  tab.type("Time", "5.0")
-  press_at(tab, spot_in(drawn(tab, "#sitter-leon .head")[0], 0.5, 0.5))
-  expect tab.value("Aim for") == "leon" and ends(tab) == [0.0, 5.0]
-}
-
-// The grid falls on chains, poles and books, as well as on the curtain, the floor and the apron.
-test "while she's looking back, no press or drag that starts clear of everyone changes anything" {
-  set_time_limit(3m)
-  (width, pointer, is_replaying) = each((1280, Pointer.mouse, false), (390, Pointer.finger, true))
-  tab = open_page()
-  tab.resize(width, 800)
-  tab.click("Sway at Edith’s rhythm")
-  wait(2s)
-  tab.type("Time", "1.0")
-  if is_replaying { tab.click("Play") }
-  (seen, span, as_set) = (moment(tab), ends(tab), pace(tab))
-  figures = drawn(tab, ".watch, .head, .arms, .sleeves, .legs, [id^=plate-]")
-  center = numbers(tab, "#stage", "viewBox")[2] / 2.0
-  poles = [Volunteer.ada, :edith, :jonah].map(who => pole_of(tab, who).x)
-  var tried = 0
-  for x in poles + [15.0, center, center + 55.0, center * 2.0 - 15.0] {
-    for y in [20.0, 110.0, 270.0, 430.0, 540.0, 600.0] {
-      around = BoundingBox { x: x - 20.0, y: y - 20.0, width: 40.0, height: 40.0 }
-      if figures.any(figure => figure.overlaps(around)) { continue }
-      press_at(tab, Point { x, y }, pointer, to: Point { x: poles[0], y: 290.0 })
-      expect ends(tab) == span
-      tried += 1
-    }
-  }
-
-  expect tried >= 25 and moment(tab) == seen and pace(tab) == as_set
-}
-
-test "while she's looking back, a press still counts on a watch, a name or any part of a person" {
-  set_time_limit(3m)
-  tab = open_page()
-  tab.resize(each(1280, 390), 800)
-  for (selector, across, down, taken) in [
-    ("#watch-ada .case", 0.5, 0.5, "ada"),
-    ("#plate-cora text", 0.0, 0.5, "cora"),
-    ("#sitter-basil .head", 1.0, 0.5, "basil"),
-    ("#sitter-hugo .shoes", 0.0, 1.0, "hugo"),
-    ("#watch-own .case", 0.5, 0.5, "own"),
-    ("#student .head", 0.5, 0.5, "own"),
-    ("#student > circle:last-of-type", 0.8, 0.8, "own"),
-    ("#student .shoes", 1.0, 1.0, "own"),
-  ] {
-    tab.click("Start over")
-    tab.click("Sway at Edith’s rhythm")
-    wait(600ms)
-    tab.type("Time", "0.3")
-    press_at(tab, spot_in(drawn(tab, selector)[0], across, down))
-    expect ends(tab) == [0.0, 0.3]
-    if taken == "own" {
-      expect pace(tab) == "Playing at Normal" and tab.value("Aim for") == "edith"
-    } else {
-      expect tab.value("Aim for") == taken
-    }
-  }
-}
-
-test "the books and the curtain are nobody while she's looking back, and count in the present" {
-  set_time_limit(3m)
-  tab = open_page()
-  run_trial(tab)
-  press_at(tab, books(tab))
-  expect_trial_kept(tab)
-  tab.type("Time", "30.0")
-  press_at(tab, Point { x: 1190.0, y: 10.0 })
-  expect tab.value("Aim for") == "leon" and pace(tab) == "Paused at Normal"
-  press_at(tab, books(tab))
-  expect pace(tab) == "Playing at Normal" and readings(tab)[1] == "off" and marks(tab) == ["E"]
 }
 
 test "while she's looking back, 0 changes nothing, and Escape lets go at that moment" {

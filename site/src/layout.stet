@@ -17,13 +17,9 @@ const widest_sway = 14.0
 pub const case_radius = 15.0
 pub const gold_size = 1.45
 
-// A press that's on no watch still counts for one whose middle is this near.
-const watch_margin = 22.0
-
-// The names stand on this line, or a row lower, and none reaches farther than this from its middle.
-const name_line = floor + 37.0
-const name_row = 23.0
-const name_reach = 40.0
+// The names stand on this line, or a row lower.
+pub const name_line = floor + 37.0
+pub const name_row = 23.0
 
 pub data Point { x: F64, y: F64 }
 
@@ -56,7 +52,9 @@ pub fn Layout.knot_at(self, knot: Knot, tension: Tension) -> Point {
 }
 
 // On a phone the names are wider than their columns, so they take two rows.
-fn Layout.is_in_second_row(self, who: Volunteer) -> Bool { self == :narrow and Int(who) % 2 == 1 }
+pub fn Layout.is_in_second_row(self, who: Volunteer) -> Bool {
+  self == :narrow and Int(who) % 2 == 1
+}
 
 // The middle of the line that a name stands on.
 pub fn Layout.name_at(self, who: Volunteer) -> Point {
@@ -64,15 +62,6 @@ pub fn Layout.name_at(self, who: Volunteer) -> Point {
     x: @knot_at(who.knot, tightest).x,
     y: if @is_in_second_row(who) { name_line + name_row } else { name_line },
   }
-}
-
-// Whose name a press is on, or just beside.
-pub fn Layout.name_under(self, point: Point) -> Volunteer? {
-  if point.y < name_line - name_row { return none }
-  is_low = self == :narrow and point.y > name_line + 4.5
-  row = Volunteer.all.filter(who => @is_in_second_row(who) == is_low)
-  nearest = try row.min_by(who => (@name_at(who).x - point.x).abs())
-  if (@name_at(nearest).x - point.x).abs() <= name_reach { nearest } else { none }
 }
 
 // A watch as it's drawn. Its knot has swayed from `rest` to `pivot`, and `angle` is in radians.
@@ -102,33 +91,3 @@ pub fn Hanging.center(self) -> Point {
 
 // Where the watch is when nothing moves.
 pub fn Hanging.home(self) -> Point { Point { ..@rest, y: @rest.y + @drop } }
-
-fn Hanging.distance_to(self, point: Point) -> F64 { @center().distance_to(point) }
-
-// The gold watch is drawn in front, and each of the others covers those to its left.
-pub fn watch_under(point: Point, hangings: [Hanging]) -> Knot? {
-  if hangings[middle].distance_to(point) < case_radius * gold_size { return middle }
-  for knot in reverse 0..knots {
-    if hangings[knot].distance_to(point) < case_radius { return knot }
-  }
-
-  none
-}
-
-// The knot that a press is meant for. A name or a watch under it wins, even one that reaches over a
-// neighbor, and otherwise it's the nearest column.
-pub fn Layout.knot_under(self, point: Point, cord: Cord) -> Knot {
-  if @name_under(point) is some(who) { return who.knot }
-  hangings = @hang(cord)
-  if watch_under(point, hangings) is some(knot) { return knot }
-
-  var nearest = middle
-  for knot in 0..knots {
-    if hangings[knot].distance_to(point) < watch_margin { return knot }
-    if (hangings[knot].rest.x - point.x).abs() < (hangings[nearest].rest.x - point.x).abs() {
-      nearest = knot
-    }
-  }
-
-  if (point.x - @width / 2.0).abs() < @grip_margin() { middle } else { nearest }
-}

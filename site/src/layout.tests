@@ -2,43 +2,6 @@ import ./cord { Offset, cord_of }
 import ./experiments { Experiment }
 import ./watch { reach, ticks_a_second }
 
-test "a press on a watch is for that watch, even when it has swung over a neighbor" {
-  var cord = cord_of([60; knots], tightest)
-  cord.watches[middle].offset = 22.0
-  center = Layout.narrow.hang(cord)[middle].center()
-  expect Layout.narrow.knot_under(center, cord) == middle
-  expect Layout.narrow.knot_under(Point { ..center, y: floor }, cord) == middle + 1
-}
-
-test "a press on the gold watch takes it, even when it's in front of Felix's" {
-  var cord = cord_of([60; knots], tightest)
-  cord.watches[middle].offset = -18.0
-  cord.watches[middle - 1].offset = 9.0
-  center = Layout.narrow.hang(cord)[middle].center()
-  expect Layout.narrow.knot_under(center, cord) == middle
-}
-
-// The volunteers' watches are painted from left to right, and the larger gold one last.
-test "a press on any watch that shows is for that watch" (
-  plan: Layout,
-  length: chain.Length,
-  offsets: [Offset; knots],
-  nudge: (Offset, Offset),
-) {
-  cord = cord_of([length; knots], 6, offsets: offsets)
-  centers = plan.hang(cord).map(hanging => hanging.center())
-  for pressed in centers {
-    point = Point { x: pressed.x + F64(nudge.0), y: pressed.y + F64(nudge.1) }
-    var showing: Int? = none
-    for knot in [0, 1, 2, 3, 4, 5, 7, 8, 9, 10, 11, 12, 6] {
-      distance = (centers[knot].x - point.x).hypot(centers[knot].y - point.y)
-      if distance < if knot == 6 { 21.75 } else { 15.0 } { showing = knot }
-    }
-
-    if showing is some(knot) { expect plan.knot_under(point, cord) == knot }
-  }
-}
-
 test "stopping watches moves no other in the picture, and the cord catches up at the next tick" (
   plan: Layout,
   tension: Tension,

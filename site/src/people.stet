@@ -1,6 +1,7 @@
 // Drawings of the volunteers and the student. Each has the middle of their head at the origin.
+// A press finds them by the discs in figures.stet, which have to follow any change of shape here.
 import ./cast { Volunteer }
-import ./figures { shoulder }
+import ./figures { fist_radius, shoulder }
 import ./layout { Hanging, floor }
 import ./looks { Look }
 import ./mind { Mind, swings_to_sleep }
@@ -58,7 +59,12 @@ pub view Student(hanging: Hanging, is_holding: Bool) {
     />
     <Body look={student}/>
     <circle cx="-19" cy="54" r="5" fill={student.skin}/>
-    <circle cx={@wrist.x} cy={@wrist.y} r={if is_holding { 9 } else { 5 }} fill={student.skin}/>
+    <circle
+      cx={@wrist.x}
+      cy={@wrist.y}
+      r={if is_holding { fist_radius } else { 5.0 }}
+      fill={student.skin}
+    />
     <Head look={student} gaze={gaze(hanging)} drowsiness={0.0}/>
   </g>
 }
