@@ -35,7 +35,7 @@ claim never uses Tape.amend except [
 
 // Stopping the show, changing its speed or going back has to see to any drag of the gold watch
 // first.
-claim never uses theater.set_paused except [gestures.toggle_pause]
+claim never uses theater.set_paused except [gestures.toggle_pause, theater.go_to]
 claim never uses theater.set_speed except [gestures.set_speed]
 claim never uses theater.go_to except [gestures.go_to]
 

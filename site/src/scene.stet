@@ -76,9 +76,10 @@ pub fn Scene.step(edit self) {
   @move_ring()
 }
 
+// Each of her changes ends an experiment. It's theater.stet that decides what counts as a change.
 pub fn Scene.choose(edit self, who: Volunteer) {
-  if who != @chosen { @experiment = none }
   @chosen = who
+  @experiment = none
 }
 
 pub fn Scene.set_grip(edit self, grip: Grip) {
@@ -91,8 +92,8 @@ pub fn Scene.set_grip(edit self, grip: Grip) {
 }
 
 pub fn Scene.set_length(edit self, knot: Knot, length: Length) {
-  if length != @show.cord.watches[knot].length { @experiment = none }
   @show.set_length(knot, length)
+  @experiment = none
 }
 
 pub fn Scene.set_tension(edit self, tension: Tension) {

@@ -84,12 +84,27 @@ pub fn go_to(tenth: Int) {
   claim @tape.is_on_a_tenth()
 
   @tape.go_to(tenth)
-  @tape.finish_tenth()
-  @is_paused = true
+  set_paused(true)
 }
 
+fn play_at_normal() {
+  @speed = :normal
+  @is_paused = false
+}
+
+// Setting what's already set never costs her the past, so it does nothing while she's looking back.
+// In the present it does one of two things, which differ only during an experiment.
+type Repeat =
+  // A press on a volunteer chooses them, and its least slip sets their chain to its own length. She
+  // may only be pointing at the experiment's subject, so the experiment goes on.
+  | does_nothing
+  // To reach for the gold watch or the cord is to take over. So Space ends "Back and forth", though
+  // her hand is already open.
+  | ends_the_experiment
+
 // Each of her changes goes through here, and makes the moment that's shown the present.
-fn change(make: fn(edit Scene)) {
+fn change(is_repeated: Bool, repeat: Repeat, make: fn(edit Scene)) {
+  if is_repeated and (repeat == :does_nothing or @tape.is_looking_back()) { return }
   var scene = @tape.shown
   make(edit scene)
   @tape.amend(scene)
@@ -106,11 +121,6 @@ spec fn follows_a_setting(now: Tape, earlier: Tape, is_same: Bool) -> Bool {
     }
 }
 
-fn play_at_normal() {
-  @speed = :normal
-  @is_paused = false
-}
-
 pub fn choose(who: Volunteer) {
   claim @tape.shown.chosen == who
     and identical(@tape.shown.show, old @tape.shown.show)
@@ -123,7 +133,7 @@ pub fn choose(who: Volunteer) {
 
   claim follows_a_setting(@tape, old @tape, who == old @tape.shown.chosen)
 
-  if who != @tape.shown.chosen { change((edit scene) => scene.choose(who)) }
+  change(who == @tape.shown.chosen, :does_nothing, (edit scene) => scene.choose(who))
 }
 
 pub fn set_grip(grip: Grip) {
@@ -131,13 +141,11 @@ pub fn set_grip(grip: Grip) {
     and @tape.shown.show.differs_only_in_grip(old @tape.shown.show)
   spec is_same = grip is not :led(_) and grip == old @tape.shown.show.hand.grip
   claim follows_a_setting(@tape, old @tape, is_same)
+  claim @tape.is_looking_back() or @tape.shown.experiment is none
 
   // Her own hand always takes over from a replay, even where that has it in the same place.
-  if @tape.is_looking_back() and grip is not :led(_) and grip == @tape.shown.show.hand.grip {
-    return
-  }
-
-  change((edit scene) => scene.set_grip(grip))
+  is_repeated = grip is not :led(_) and grip == @tape.shown.show.hand.grip
+  change(is_repeated, :ends_the_experiment, (edit scene) => scene.set_grip(grip))
 }
 
 // Her own hand needs real time.
@@ -156,18 +164,20 @@ pub fn set_length(knot: Knot, length: Length) {
     and identical(@tape.shown.motion, old @tape.shown.motion)
   spec is_same = length == (old @tape.shown.show).cord.watches[knot].length
   claim follows_a_setting(@tape, old @tape, is_same)
+  claim if is_same { identical(@tape, old @tape) } else { @tape.shown.experiment is none }
 
-  if length == @tape.shown.show.cord.watches[knot].length { return }
-  change((edit scene) => scene.set_length(knot, length))
+  is_repeated = length == @tape.shown.show.cord.watches[knot].length
+  change(is_repeated, :does_nothing, (edit scene) => scene.set_length(knot, length))
 }
 
 pub fn set_tension(tension: Tension) {
   claim @tape.shown.show.cord.tension == tension
     and @tape.shown.show.differs_only_in_tension(old @tape.shown.show)
   claim follows_a_setting(@tape, old @tape, tension == old @tape.shown.show.cord.tension)
+  claim @tape.is_looking_back() or @tape.shown.experiment is none
 
-  if @tape.is_looking_back() and tension == @tape.shown.show.cord.tension { return }
-  change((edit scene) => scene.set_tension(tension))
+  is_repeated = tension == @tape.shown.show.cord.tension
+  change(is_repeated, :ends_the_experiment, (edit scene) => scene.set_tension(tension))
 }
 
 pub fn wake_chosen() {
@@ -185,8 +195,8 @@ pub fn wake_chosen() {
   claim follows_a_setting(@tape, old @tape, not is_asleep)
   claim @speed == old @speed and @is_paused == old @is_paused
 
-  if not @tape.shown.show.mind_of(@tape.shown.chosen).is_asleep() { return }
-  change((edit scene) => scene.wake_chosen())
+  is_awake = not @tape.shown.show.mind_of(@tape.shown.chosen).is_asleep()
+  change(is_awake, :does_nothing, (edit scene) => scene.wake_chosen())
 }
 
 pub fn wake_everyone() {
