@@ -1,12 +1,13 @@
 // The Hypnotist's Watches: sway one watch, and see which of a dozen others answers.
 import ./controls { Controls }
+import ./dragging
 import ./experiments
 import ./explanation { Explanation }
-import ./gestures
 import ./header { Header }
 import ./history { History }
 import ./layout { Layout }
 import ./pinned { Pinned }
+import ./playback
 import ./report
 import ./show { Show }
 import ./strip { Strip }
@@ -16,7 +17,7 @@ import ./timeline { Timeline }
 
 // These say which parts of the page may change or reset the show, and cover handlers that are added
 // later. The two that change a chain have claims of their own, that they leave the rest alone.
-claim never uses Show.set_length except [controls.ChainSlider, gestures.move, header.Experiments]
+claim never uses Show.set_length except [controls.ChainSlider, dragging.move, header.Experiments]
 claim never uses Show.set_tension except [controls.TheCord, header.Experiments]
 claim never uses Show.wake_everyone except [controls.Sleepers, header.Experiments]
 claim never uses Show.wake_one except [controls.WakeButton]
@@ -35,9 +36,9 @@ claim never uses Tape.amend except [
 
 // Stopping the show, changing its speed or going back has to see to any drag of the gold watch
 // first.
-claim never uses theater.set_paused except [gestures.toggle_pause, theater.go_to]
-claim never uses theater.set_speed except [gestures.set_speed]
-claim never uses theater.go_to except [gestures.go_to]
+claim never uses theater.set_paused except [playback.toggle_pause, theater.go_to]
+claim never uses theater.set_speed except [playback.set_speed]
+claim never uses theater.go_to except [playback.go_to]
 
 var plan = plan_for_window()
 

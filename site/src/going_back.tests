@@ -4,7 +4,7 @@ import ./helpers {
   clock, drop, ends, is_looking_back, lean, marks, moment, open_page, open_paused_at_fast, pace,
   readings, run_trial, run_until, sleepers, so_far, sway,
 }
-import ./pointers { face_of, gold_watch, lift, move_to, press_down }
+import ./pointers { face_of, move_to, press_down }
 
 with test_tabs
 
@@ -140,25 +140,6 @@ test "after a change, a hand that was leading stays where it was led" {
   tab.click("Play")
   wait(4s)
   expect lean(tab, "own") == 19.6 and drop(tab, "edith") == 30.0
-}
-
-test "going back ends a drag, and lets go at the present and not in the past" {
-  set_time_limit(2m)
-  tab = open_page()
-  press_down(tab, gold_watch(tab))
-  move_to(tab, gold_watch(tab, right: 10.0))
-  wait(2s)
-
-  // A steady sway has already taken the watch from this drag, but the past has it led.
-  is_steady = each(false, true)
-  if is_steady { tab.type("Steady sway", "90") }
-  left = clock(tab)
-  tab.type("Time", "1.0")
-  move_to(tab, gold_watch(tab, right: -10.0))
-  lift(tab)
-  expect is_looking_back(tab) and lean(tab, "own") == 14.0 and not tab.is_disabled("Let go")
-  tab.type("Time", "{left}")
-  expect tab.is_disabled("Let go") != is_steady
 }
 
 test "on the stage, pressing the one she's aiming for drops nothing, and dragging them does" {

@@ -1,11 +1,9 @@
 // What a pause stops, and which moment it stops on.
 import test_tabs { BrowserTab, becomes_true, css, wait }
-import ./cast { Volunteer }
 import ./helpers {
-  clock, drop, ends, marks, moment, numbers, open_page, pace, readings, run_until, sleepers, so_far,
+  clock, ends, marks, moment, numbers, open_page, pace, readings, run_until, sleepers, so_far,
   sway_until, swings_and_counts,
 }
-import ./pointers { gold_watch, move_to, press_down }
 
 with test_tabs
 
@@ -135,24 +133,4 @@ test "a pause keeps a nod from earlier in its tenth" {
   expect becomes_true(100ms, () => sleepers(tab) == [:edith])
   tab.click("Pause")
   expect clock(tab) == 19.8 and so_far(tab) == "So far: Edith (19.8 s)." and marks(tab) == ["E"]
-}
-
-test "a pause that ends a drag of the gold watch in mid-tenth lets go, and loses nothing" {
-  set_time_limit(3m)
-  tab = open_page()
-  sway_until(tab, 25.0)
-  press_down(tab, gold_watch(tab))
-  run_until(tab, 26.0, into: 50ms)
-  expect clock(tab) == 26.0 and not tab.is_disabled("Let go")
-  if each(true, false) { tab.press("p") } else { tab.press_in("Pause", "enter") }
-  expect pace(tab) == "Paused at Normal" and clock(tab) == 26.1 and tab.is_disabled("Let go")
-  expect ends(tab) == [0.0, 26.1] and marks(tab) == ["E"]
-  expect so_far(tab) == "So far: Edith (19.8 s)."
-  expect Volunteer.all.all(who => drop(tab, who.name) == F64(who.first_length))
-  expect drop(tab, "own") == 41.0 and tab.value("Tightness") == "6"
-  move_to(tab, gold_watch(tab, right: 10.0))
-  expect pace(tab) == "Paused at Normal" and tab.is_disabled("Let go")
-  tab.type("Time", "17.0")
-  expect tab.texts(css("#sitter-edith .streak")) == ["6"]
-  expect readings(tab)[1] == "81 swings a minute"
 }

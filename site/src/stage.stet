@@ -1,8 +1,9 @@
 // The stage, put together from its drawings.
 import ./cast { Volunteer }
 import ./cord { middle }
-import ./gestures
+import ./dragging
 import ./guide { Guide }
+import ./keys
 import ./layout { Layout, floor, gold_size, height }
 import ./looks
 import ./nameplates { Nameplate }
@@ -12,12 +13,12 @@ import ./show { Show }
 import ./theater
 
 pub view Stage(plan: Layout) {
-  // The stage changes the show only by way of the gestures, whose claims say what they leave alone.
+  // The stage changes the show only by way of these, whose claims say what they leave alone.
   claim never uses Show.set_grip except [
-    gestures.press,
-    gestures.move,
-    gestures.release,
-    gestures.obey_key,
+    dragging.press,
+    dragging.move,
+    dragging.release,
+    keys.obey_key,
   ]
 
   // Nor does it ever start a new show.
@@ -33,11 +34,11 @@ pub view Stage(plan: Layout) {
     role="application"
     aria-label="The stage. The left and right arrows or the digits 1 to 9 sway the gold watch, Space lets go, and P pauses or plays."
     tabindex="0"
-    on.pointerdown={gestures.press(event, plan)}
-    on.pointermove={gestures.move(event, plan)}
-    on.pointerup={gestures.release(event)}
-    on.pointercancel={gestures.release(event)}
-    on.keydown={gestures.press_key(event)}
+    on.pointerdown={dragging.press(event, plan)}
+    on.pointermove={dragging.move(event, plan)}
+    on.pointerup={dragging.release(event)}
+    on.pointercancel={dragging.release(event)}
+    on.keydown={keys.press(event)}
   >
     <Boards width={plan.width}/>
     for who in Volunteer.all {

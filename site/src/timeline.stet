@@ -1,6 +1,6 @@
 // The slider that goes back over the last two minutes.
-import ./gestures
 import ./looks
+import ./playback
 import ./plot
 import ./report
 import ./slider { Slider }
@@ -32,7 +32,7 @@ pub view Timeline() {
       steps_a_unit={10.0}
       level={@thumb}
       disabled={@first == @last and not @is_looking_back}
-      on.slide={gestures.go_to(value)}
+      on.slide={playback.go_to(value)}
     />
   </div>
   <small class="note">

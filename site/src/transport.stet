@@ -1,12 +1,12 @@
 // The bar under the stage, with the show's clock and the controls of time.
 import icons { Icon }
-import ./gestures
+import ./playback
 import ./theater
 import ./timing { Speed }
 
 pub view Transport() {
   <div class="transport">
-    <button class="small toggle" on.click={gestures.toggle_pause()}>
+    <button class="small toggle" on.click={playback.toggle_pause()}>
       if theater.is_paused {
         <Icon name={icons.play}/>"Play"
       } else {
@@ -19,7 +19,7 @@ pub view Transport() {
         <button
           class="small"
           aria-pressed={theater.speed == speed}
-          on.click={gestures.set_speed(speed)}
+          on.click={playback.set_speed(speed)}
         >
           {speed.title}
         </button>

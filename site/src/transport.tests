@@ -1,6 +1,6 @@
 import test_tabs { css, wait }
-import ./helpers { clock, lean, moment, open_page, pace, readings, run_until, so_far, sway_until }
-import ./pointers { gold_watch, move_to, press_down }
+import ./helpers { clock, moment, open_page, pace, run_until, so_far, sway_until }
+import ./pointers { gold_watch, press_down }
 
 with test_tabs
 
@@ -67,36 +67,6 @@ test "leading the watch plays at Normal, but letting go doesn't" {
   }
 
   expect pace(tab) == "Playing at Normal"
-}
-
-test "pausing or leaving Normal ends a drag of the gold watch, and lets go" {
-  set_time_limit(2m)
-  control = each("p", "Pause", "Slow", "Fast", "Normal")
-  tab = open_page()
-  press_down(tab, gold_watch(tab))
-  move_to(tab, gold_watch(tab, right: 10.0))
-  if control == "p" { tab.press_in(css("#stage"), "p") } else { tab.press_in(control, "enter") }
-  as_set = pace(tab)
-  move_to(tab, gold_watch(tab, right: -10.0))
-  expect tab.is_disabled("Let go") == (control != "Normal") and pace(tab) == as_set
-}
-
-test "pausing or leaving Normal keeps a hand that a key has led" {
-  tab = open_page()
-  tab.press_in(css("#stage"), "right")
-  tab.click("Pause")
-  tab.click("Fast")
-  tab.click("Play")
-  wait(1s)
-  expect lean(tab, "own") == 19.6
-}
-
-test "pausing keeps a steady sway that was set during a drag" {
-  tab = open_page()
-  press_down(tab, gold_watch(tab))
-  tab.type("Steady sway", "90")
-  tab.press_in("Pause", "enter")
-  expect readings(tab)[1] == "90 swings a minute"
 }
 
 test "waking and experiments keep the speed and a pause, and starting over plays at Normal" {

@@ -1,27 +1,26 @@
-// What the pointer and the keys do on the stage, and how the controls of time end a drag.
+// What a pointer does on the stage: it sways the gold watch, or adjusts a volunteer's chain.
 import ./cast { Volunteer }
 import ./chain { Length, longest, shortest }
 import ./cord { Knot, middle }
-import ./hand { steady_width }
 import ./layout { Layout, Point, units_a_centimeter }
 import ./presses { knot_pressed }
 import ./show { Show }
 import ./theater
-import ./timing { Speed }
-import ./watch { reach }
 
 // A press can slip by this much and still only choose someone, without changing their chain.
 const slip = 8.0
 
 // `length` is what the drag has made of the chain so far.
-type Drag = swaying | adjusting(who: Volunteer, from_y: F64, from_length: Length, length: Length)
+pub type Drag =
+  | swaying
+  | adjusting(who: Volunteer, from_y: F64, from_length: Length, length: Length)
 
 spec fn Drag.knot(self) -> Knot {
   if self is :adjusting(who, _, _, _) { who.knot } else { middle }
 }
 
 // Each pointer that's down has its own drag, so one finger can change a chain while another sways.
-var drags = Map<Int, Drag>()
+pub var drags = Map<Int, Drag>()
 
 // The gold watch is dragged only in the present and in real time, so letting go drops nothing.
 tested claim if @drags.any((_, drag) => drag is :swaying) {
@@ -88,7 +87,8 @@ fn take_watch(id: Int, point: Point, plan: Layout) {
   claim @drags.get(id) is some(:swaying) and theater.tape.shown.show.hand.grip is :led(_)
   claim theater.tape.shown.show.differs_only_in_grip(old theater.tape.shown.show)
 
-  forget_sway()
+  // An earlier pointer may still be down, though a control has taken the watch from it.
+  end_sway()
   @drags[id] = :swaying
   lead_to(point, plan)
 }
@@ -151,19 +151,11 @@ pub fn release(event: PointerEvent) {
     identical(theater.tape, old theater.tape)
   }
 
-  drag = @drags.swap_remove(event.id) else return
-  if drag is :swaying and drag.has_hold(theater.tape.shown.show) { theater.set_grip(:open) }
+  if @drags.get(event.id) is some(:swaying) { end_sway() } else { _ = @drags.swap_remove(event.id) }
 }
 
-fn forget_sway() { @drags.retain((_, drag) => drag is not :swaying) }
-
-fn let_go() {
-  forget_sway()
-  theater.set_grip(:open)
-}
-
-// A drag of the gold watch needs real time. A hand that a key has led stays where it is.
-fn end_sway() {
+// Ends a drag of the gold watch, for a release, a key or a control of time. If the drag still had the watch she lets go, but any other hold, such as a key's or a steady sway, stays as it is.
+pub fn end_sway() {
   spec was_dragging = (old theater.tape).shown.show.hand.grip is :led(_)
     and any _, drag in old @drags { drag is :swaying }
   claim if was_dragging {
@@ -177,58 +169,6 @@ fn end_sway() {
   // Otherwise a pointer that's still down could take hold of a hand in the past.
   claim every _, drag in @drags { drag is not :swaying }
 
-  if is_swaying() { let_go() } else { forget_sway() }
-}
-
-pub fn toggle_pause() {
-  claim if old theater.is_paused or (old theater.tape).is_on_a_tenth() {
-    theater.tape.shown.show.differs_only_in_grip(old theater.tape.shown.show)
-  }
-
-  // Apart from ending a drag of the gold watch, it only lets the tenth run out.
-  claim if every _, drag in old @drags { drag is not :swaying } {
-    theater.tape.has_at_most_run_on_from(old theater.tape)
-  }
-
-  if not theater.is_paused { end_sway() }
-  theater.set_paused(not theater.is_paused)
-}
-
-pub fn set_speed(speed: Speed) {
-  claim theater.tape.shown.show.differs_only_in_grip(old theater.tape.shown.show)
-
-  if speed != :normal { end_sway() }
-  theater.set_speed(speed)
-}
-
-pub fn go_to(tenth: Int) {
-  end_sway()
-  theater.go_to(tenth)
-}
-
-pub fn press_key(event: KeyEvent) {
-  if event.alt or event.ctrl or event.meta { return }
-  if obey_key(event.key, event.repeat) { event.prevent_default() }
-}
-
-// Returns false if the stage has no use for this key. The digits 1 to 9 span the hand's reach.
-fn obey_key(key: Str, is_repeat: Bool) -> Bool {
-  // P may let the tenth run out, as `toggle_pause` says.
-  claim if key is not "p" | "P" or old theater.is_paused or (old theater.tape).is_on_a_tenth() {
-    theater.tape.shown.show.differs_only_in_grip(old theater.tape.shown.show)
-  }
-
-  match key {
-    "ArrowLeft" => theater.lead(-steady_width)
-    "ArrowRight" => theater.lead(steady_width)
-    " " | "Escape" => let_go()
-    "p" | "P" => if not is_repeat { toggle_pause() }
-    else => {
-      digit = key.to_int() else return false
-      if digit is not 1..=9 { return false }
-      theater.lead(reach * F64(digit - 5) / 4.0)
-    }
-  }
-
-  true
+  if is_swaying() { theater.set_grip(:open) }
+  @drags.retain((_, drag) => drag is not :swaying)
 }
