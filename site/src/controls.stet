@@ -125,7 +125,7 @@ view ChainSlider(label: Str, knot: Knot) {
   live reading = "{@length} cm, prefers {chain.rhythm(@length)} swings a minute"
 
   fn slide(to: Length) {
-    claim theater.tape.shown.show.differs_only_in_chain(old theater.tape.shown.show, knot)
+    claim theater.tape.shows_only_a_new_length(old theater.tape, knot)
 
     theater.set_length(knot, to)
   }

@@ -4,7 +4,7 @@ import ./chain { Length, longest, shortest }
 import ./cord { Knot, middle }
 import ./layout { Layout, Point, units_a_centimeter }
 import ./presses { knot_pressed }
-import ./show { Show }
+import ./tape { Tape }
 import ./theater
 
 // A press can slip by this much and still only choose someone, without changing their chain.
@@ -28,10 +28,10 @@ tested claim if @drags.any((_, drag) => drag is :swaying) {
 }
 
 // A drag is over once a control has changed what it held, or it would undo that control's work.
-fn Drag.has_hold(self, show: Show) -> Bool {
+fn Drag.has_hold(self, tape: Tape) -> Bool {
   match self {
-    :swaying => show.hand.grip is :led(_)
-    :adjusting(who, _, _, length) => show.watch_of(who).length == length
+    :swaying => tape.grip() is :led(_)
+    :adjusting(who, _, _, length) => tape.length_at(who.knot) == length
   }
 }
 
@@ -41,11 +41,11 @@ fn on_stage(event: PointerEvent, plan: Layout) -> Point {
 }
 
 pub fn press(event: PointerEvent, plan: Layout) {
-  claim theater.tape.shown.show.differs_only_in_grip(old theater.tape.shown.show)
+  claim theater.tape.shows_only_a_new_grip(old theater.tape)
 
   // Pressing a volunteer doesn't even disturb her hand.
   claim if @drags.get(event.id) is not some(:swaying) {
-    identical(theater.tape.shown.show, old theater.tape.shown.show)
+    theater.tape.has_the_show_of(old theater.tape)
   }
 
   // A press on nobody changes nothing, and starts no drag that could.
@@ -73,19 +73,19 @@ pub fn press(event: PointerEvent, plan: Layout) {
 
 fn take_chain(id: Int, who: Volunteer, y: F64) {
   // The drag is of the one who's chosen, and starts from their own length.
-  spec own = theater.tape.shown.show.cord.watches[who.knot].length
+  spec own = theater.tape.length_at(who.knot)
   claim theater.tape.shown.chosen == who
     and identical(@drags.get(id), some(Drag.adjusting(who, y, own, own)))
-  claim identical(theater.tape.shown.show, old theater.tape.shown.show)
+  claim theater.tape.has_the_show_of(old theater.tape)
 
   theater.choose(who)
-  length = theater.tape.shown.show.watch_of(who).length
+  length = theater.tape.length_at(who.knot)
   @drags[id] = :adjusting(who, y, length, length)
 }
 
 fn take_watch(id: Int, point: Point, plan: Layout) {
-  claim @drags.get(id) is some(:swaying) and theater.tape.shown.show.hand.grip is :led(_)
-  claim theater.tape.shown.show.differs_only_in_grip(old theater.tape.shown.show)
+  claim @drags.get(id) is some(:swaying) and theater.tape.grip() is :led(_)
+  claim theater.tape.shows_only_a_new_grip(old theater.tape)
 
   // An earlier pointer may still be down, though a control has taken the watch from it.
   end_sway()
@@ -94,7 +94,7 @@ fn take_watch(id: Int, point: Point, plan: Layout) {
 }
 
 fn is_swaying() -> Bool {
-  Drag.swaying.has_hold(theater.tape.shown.show) and @drags.any((_, drag) => drag is :swaying)
+  Drag.swaying.has_hold(theater.tape) and @drags.any((_, drag) => drag is :swaying)
 }
 
 fn lead_to(point: Point, plan: Layout) {
@@ -105,14 +105,14 @@ pub fn move(event: PointerEvent, plan: Layout) {
   // A drag that began on a volunteer changes only their chain, wherever the pointer goes.
   claim match (old @drags).get(event.id) {
     some(:adjusting(who, _, _, _)) =>
-      theater.tape.shown.show.differs_only_in_chain(old theater.tape.shown.show, who.knot)
-    some(:swaying) => theater.tape.shown.show.differs_only_in_grip(old theater.tape.shown.show)
+      theater.tape.shows_only_a_new_length(old theater.tape, who.knot)
+    some(:swaying) => theater.tape.shows_only_a_new_grip(old theater.tape)
     none => identical(theater.tape, old theater.tape)
   }
 
   // A pointer has no say over a hand that has let go, or is keeping a steady sway.
-  claim if (old theater.tape.shown.show).hand.grip is not :led(_) {
-    identical(theater.tape.shown.show.hand, (old theater.tape.shown.show).hand)
+  claim if (old theater.tape).grip() is not :led(_) {
+    identical(theater.tape.shown.show.hand, old theater.tape.shown.show.hand)
   }
 
   // A move starts no drag, and never hands one over to another watch.
@@ -121,7 +121,7 @@ pub fn move(event: PointerEvent, plan: Layout) {
   }
 
   drag = @drags.get(event.id) else return
-  if not drag.has_hold(theater.tape.shown.show) {
+  if not drag.has_hold(theater.tape) {
     _ = @drags.swap_remove(event.id)
     return
   }
@@ -143,10 +143,8 @@ fn dragged(length: Length, distance: F64) -> Length {
 }
 
 pub fn release(event: PointerEvent) {
-  claim if (old @drags).get(event.id) is some(:swaying)
-      and (old theater.tape.shown.show).hand.grip is :led(_) {
-    theater.tape.shown.show.hand.grip is :open
-      and theater.tape.shown.show.differs_only_in_grip(old theater.tape.shown.show)
+  claim if (old @drags).get(event.id) is some(:swaying) and (old theater.tape).grip() is :led(_) {
+    theater.tape.grip() is :open and theater.tape.shows_only_a_new_grip(old theater.tape)
   } else {
     identical(theater.tape, old theater.tape)
   }
@@ -154,17 +152,18 @@ pub fn release(event: PointerEvent) {
   if @drags.get(event.id) is some(:swaying) { end_sway() } else { _ = @drags.swap_remove(event.id) }
 }
 
-// Ends a drag of the gold watch, for a release, a key or a control of time. If the drag still had the watch she lets go, but any other hold, such as a key's or a steady sway, stays as it is.
+// Ends a drag of the gold watch, for a release, a key or a control of time. If the drag still had
+// the watch she lets go, but any other hold, such as a key's or a steady sway, stays as it is.
 pub fn end_sway() {
-  spec was_dragging = (old theater.tape).shown.show.hand.grip is :led(_)
+  spec was_dragging = (old theater.tape).grip() is :led(_)
     and any _, drag in old @drags { drag is :swaying }
   claim if was_dragging {
-    theater.tape.shown.show.hand.grip is :open
+    theater.tape.grip() is :open
   } else {
     identical(theater.tape, old theater.tape)
   }
 
-  claim theater.tape.shown.show.differs_only_in_grip(old theater.tape.shown.show)
+  claim theater.tape.shows_only_a_new_grip(old theater.tape)
 
   // Otherwise a pointer that's still down could take hold of a hand in the past.
   claim every _, drag in @drags { drag is not :swaying }

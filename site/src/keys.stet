@@ -14,7 +14,7 @@ pub fn press(event: KeyEvent) {
 fn obey_key(key: Str, is_repeat: Bool) -> Bool {
   // P may let the tenth run out, as `playback.toggle_pause` says.
   claim if key is not "p" | "P" or old theater.is_paused or (old theater.tape).is_on_a_tenth() {
-    theater.tape.shown.show.differs_only_in_grip(old theater.tape.shown.show)
+    theater.tape.shows_only_a_new_grip(old theater.tape)
   }
 
   match key {

@@ -6,7 +6,7 @@ import ./timing { Speed }
 
 pub fn toggle_pause() {
   claim if old theater.is_paused or (old theater.tape).is_on_a_tenth() {
-    theater.tape.shown.show.differs_only_in_grip(old theater.tape.shown.show)
+    theater.tape.shows_only_a_new_grip(old theater.tape)
   }
 
   // Apart from ending a drag of the gold watch, it only lets the tenth run out.
@@ -19,7 +19,7 @@ pub fn toggle_pause() {
 }
 
 pub fn set_speed(speed: Speed) {
-  claim theater.tape.shown.show.differs_only_in_grip(old theater.tape.shown.show)
+  claim theater.tape.shows_only_a_new_grip(old theater.tape)
 
   if speed != :normal { dragging.end_sway() }
   theater.set_speed(speed)

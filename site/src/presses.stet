@@ -20,14 +20,13 @@ type Miss = goes_to_a_column | needs_a_person(is_arm_raised: Bool)
 // While she's looking back, a stray press would cost all that came after, so it has to be on
 // someone. In the present every press is for someone.
 pub fn knot_pressed(plan: Layout, point: Point, tape: Tape) -> Knot? {
-  show = tape.shown.show
   miss: Miss = if tape.is_looking_back() {
-    :needs_a_person(show.hand.grip is not :open)
+    :needs_a_person(tape.grip() is not :open)
   } else {
     :goes_to_a_column
   }
 
-  knot_under(plan, point, show.cord, miss)
+  knot_under(plan, point, tape.shown.show.cord, miss)
 }
 
 // A name or a watch wins, even one that reaches over a neighbor.

@@ -1,4 +1,7 @@
 // The show's last two minutes, to look back over, to replay and to carry on from.
+import ./chain { Length }
+import ./cord { Knot }
+import ./hand { Grip }
 import ./report { Nod }
 import ./scene { Scene }
 import ./timing { tenth_after, tenth_before, ticks_a_tenth }
@@ -82,6 +85,22 @@ pub fn Tape.last_tenth(self) -> Int { tenth_before(@present().time) }
 
 // Whether the moment that's shown is the one that going to its time on the clock would give.
 pub fn Tape.is_on_a_tenth(self) -> Bool { @shown.time % ticks_a_tenth == 0 }
+
+// These are about the moment that's shown, and keep the claims of her controls short.
+pub fn Tape.grip(self) -> Grip { @shown.show.hand.grip }
+pub fn Tape.length_at(self, knot: Knot) -> Length { @shown.show.cord.watches[knot].length }
+
+pub spec fn Tape.has_the_show_of(self, earlier: Tape) -> Bool {
+  identical(@shown.show, earlier.shown.show)
+}
+
+pub spec fn Tape.shows_only_a_new_grip(self, earlier: Tape) -> Bool {
+  @shown.show.differs_only_in_grip(earlier.shown.show)
+}
+
+pub spec fn Tape.shows_only_a_new_length(self, earlier: Tape, knot: Knot) -> Bool {
+  @shown.show.differs_only_in_chain(earlier.shown.show, knot)
+}
 
 // She may be looking at another moment, but she can still reach all that she could.
 pub spec fn Tape.has_lost_nothing_of(self, earlier: Tape) -> Bool {

@@ -123,7 +123,7 @@ spec fn follows_a_setting(now: Tape, earlier: Tape, is_same: Bool) -> Bool {
 
 pub fn choose(who: Volunteer) {
   claim @tape.shown.chosen == who
-    and identical(@tape.shown.show, old @tape.shown.show)
+    and @tape.has_the_show_of(old @tape)
     and identical(@tape.shown.motion, old @tape.shown.motion)
   claim if who == old @tape.shown.chosen {
     @tape.shown.experiment == old @tape.shown.experiment
@@ -137,21 +137,19 @@ pub fn choose(who: Volunteer) {
 }
 
 pub fn set_grip(grip: Grip) {
-  claim identical(@tape.shown.show.hand.grip, grip)
-    and @tape.shown.show.differs_only_in_grip(old @tape.shown.show)
-  spec is_same = grip is not :led(_) and grip == old @tape.shown.show.hand.grip
+  claim identical(@tape.grip(), grip) and @tape.shows_only_a_new_grip(old @tape)
+  spec is_same = grip is not :led(_) and grip == (old @tape).grip()
   claim follows_a_setting(@tape, old @tape, is_same)
   claim @tape.is_looking_back() or @tape.shown.experiment is none
 
   // Her own hand always takes over from a replay, even where that has it in the same place.
-  is_repeated = grip is not :led(_) and grip == @tape.shown.show.hand.grip
+  is_repeated = grip is not :led(_) and grip == @tape.grip()
   change(is_repeated, :ends_the_experiment, (edit scene) => scene.set_grip(grip))
 }
 
 // Her own hand needs real time.
 pub fn lead(target: F64) {
-  claim @tape.shown.show.hand.grip is :led(_)
-    and @tape.shown.show.differs_only_in_grip(old @tape.shown.show)
+  claim @tape.grip() is :led(_) and @tape.shows_only_a_new_grip(old @tape)
   claim @speed == :normal and not @is_paused and not @tape.is_looking_back()
 
   set_grip(:led(target))
@@ -159,14 +157,14 @@ pub fn lead(target: F64) {
 }
 
 pub fn set_length(knot: Knot, length: Length) {
-  claim @tape.shown.show.cord.watches[knot].length == length
-  claim @tape.shown.show.differs_only_in_chain(old @tape.shown.show, knot)
+  claim @tape.length_at(knot) == length
+  claim @tape.shows_only_a_new_length(old @tape, knot)
     and identical(@tape.shown.motion, old @tape.shown.motion)
-  spec is_same = length == (old @tape.shown.show).cord.watches[knot].length
+  spec is_same = length == (old @tape).length_at(knot)
   claim follows_a_setting(@tape, old @tape, is_same)
   claim if is_same { identical(@tape, old @tape) } else { @tape.shown.experiment is none }
 
-  is_repeated = length == @tape.shown.show.cord.watches[knot].length
+  is_repeated = length == @tape.length_at(knot)
   change(is_repeated, :does_nothing, (edit scene) => scene.set_length(knot, length))
 }
 
