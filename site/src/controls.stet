@@ -116,16 +116,20 @@ view Sleepers() {
 }
 
 view ChainSlider(label: Str, knot: Knot) {
-  // The slider changes its own chain, and never moves her hand or starts a new show.
+  // The slider changes its own chain, and never moves her hand.
   claim never uses Show.set_grip
-  claim never uses Show.new except [theater.opening_show]
   claim never uses Show.set_length except [slide]
+
+  // Nor does it start a new show. To read a var counts as using its first value, though that was
+  // made as the page opened. This lets off only that, and no call of `theater.opening_show`.
+  claim never uses Show.new except [theater.tape]
 
   live length = theater.show.cord.watches[knot].length
   live reading = "{@length} cm, prefers {chain.rhythm(@length)} swings a minute"
 
   fn slide(to: Length) {
     claim theater.tape.shows_only_a_new_length(old theater.tape, knot)
+    claim before Show.new() { false }
 
     theater.set_length(knot, to)
   }
