@@ -35,6 +35,11 @@ fn Drag.has_hold(self, tape: Tape) -> Bool {
   }
 }
 
+// Whether one of these drags is leading the gold watch.
+pub spec fn has_the_watch(drags: Map<Int, Drag>, tape: Tape) -> Bool {
+  tape.grip() is :led(_) and any _, drag in drags { drag is :swaying }
+}
+
 fn on_stage(event: PointerEvent, plan: Layout) -> Point {
   scale = plan.width / event.width
   Point { x: event.x * scale, y: event.y * scale }
@@ -155,10 +160,8 @@ pub fn release(event: PointerEvent) {
 // Ends a drag of the gold watch, for a release, a key or a control of time. If the drag still had
 // the watch she lets go, but any other hold, such as a key's or a steady sway, stays as it is.
 pub fn end_sway() {
-  spec was_dragging = (old theater.tape).grip() is :led(_)
-    and any _, drag in old @drags { drag is :swaying }
-  claim if was_dragging {
-    theater.tape.grip() is :open
+  claim if has_the_watch(old @drags, old theater.tape) {
+    theater.tape.has_only_let_go_since(old theater.tape)
   } else {
     identical(theater.tape, old theater.tape)
   }

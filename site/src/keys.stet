@@ -12,9 +12,16 @@ pub fn press(event: KeyEvent) {
 
 // Returns false if the stage has no use for this key. The digits 1 to 9 span the hand's reach.
 fn obey_key(key: Str, is_repeat: Bool) -> Bool {
-  // P may let the tenth run out, as `playback.toggle_pause` says.
-  claim if key is not "p" | "P" or old theater.is_paused or (old theater.tape).is_on_a_tenth() {
+  spec is_toggle = key is "p" | "P" and not is_repeat
+  claim if not is_toggle or old theater.is_paused or (old theater.tape).is_on_a_tenth() {
     theater.tape.shows_only_a_new_grip(old theater.tape)
+  }
+
+  // P does no more than the button.
+  spec was_dragging = dragging.has_the_watch(old dragging.drags, old theater.tape)
+  spec ends_a_drag = was_dragging and not old theater.is_paused
+  claim if is_toggle {
+    playback.follows_a_toggle(theater.tape, old theater.tape, ends_a_drag)
   }
 
   match key {

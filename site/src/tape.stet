@@ -122,6 +122,21 @@ pub spec fn Tape.has_at_most_run_on_from(self, earlier: Tape) -> Bool {
       and every nod in earlier.marks { @marks.has(nod) or tenth_after(nod.time) < @first_tenth })
 }
 
+// She has let go at the moment that was shown, and changed nothing else there or before it.
+pub spec fn Tape.has_only_let_go_since(self, earlier: Tape) -> Bool {
+  @grip() is :open
+    and @shows_only_a_new_grip(earlier)
+    and @shown.chosen == earlier.shown.chosen
+    and @keeps_the_past_of(earlier)
+    and not @is_looking_back()
+}
+
+pub spec fn Tape.has_let_go_and_at_most_run_on_from(self, earlier: Tape) -> Bool {
+  any released: Tape {
+    released.has_only_let_go_since(earlier) and @has_at_most_run_on_from(released)
+  }
+}
+
 // All before the moment that she was looking at is as it was, and as far within reach.
 pub spec fn Tape.keeps_the_past_of(self, earlier: Tape) -> Bool {
   time = earlier.shown.time
