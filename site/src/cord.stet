@@ -1,5 +1,4 @@
 // The cord, and the thirteen watches that tug one another through it.
-import ./chain { Length }
 import ./watch { Watch }
 
 pub const knots = 13

@@ -1,3 +1,4 @@
+import ./chain { Length }
 import ./watch { reach, tick, ticks_a_second }
 
 // How many centimeters to the right a watch has swung, up to the hand's reach.
