@@ -15,7 +15,7 @@ Run this at the top of the project, and open the address that it prints. It need
 1. Press "Sway at Edith’s rhythm". The gold watch starts to swing, and the clock starts to run.
 2. Look under the stage, where a strip breaks the hand's movement into its rhythms. By 10 s it says
    "Predicted sleeper: Edith. The strongest rhythm is 81, and the nearest chain prefers 81."
-3. Watch Edith count her wide swings. At the tenth she nods off, and the panel says
+3. Watch Edith count her wide swings. After ten in a row she nods off, and the panel says
    "So far: Edith (19.8 s)."
 4. Now press "Start over", set Tightness to 3, and sway at her rhythm again. The slacker cord
    catches Ada too, and the panel says "So far: Edith (13.1 s) and Ada (15.1 s)."

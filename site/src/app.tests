@@ -1,7 +1,8 @@
 import test_tabs { BrowserTab, css, wait }
 import ./cast { Volunteer }
 import ./helpers {
-  is_looking_back, lean, numbers, open_page, open_phone, run_trial, run_until, sleepers, sway,
+  is_looking_back, lean, numbers, open_page, open_phone, run_trial, run_until, sleepers, so_far,
+  sway, sway_until,
 }
 import ./pointers { gold_watch, move_to, press_down }
 
@@ -9,6 +10,20 @@ with test_tabs
 
 const first_caption =
   "Can you put Edith to sleep? Drag the gold watch to and fro, in time with the ring."
+
+test "README.md's example runs as shown" {
+  set_time_limit(2m)
+  tab = open_page()
+  sway_until(tab, 10.0)
+  expect tab.texts(css("#prediction"))
+    == ["Predicted sleeper: Edith. The strongest rhythm is 81, and the nearest chain prefers 81."]
+  run_until(tab, 20.0)
+  expect so_far(tab) == "So far: Edith (19.8 s)."
+  tab.click("Start over")
+  tab.type("Tightness", "3")
+  sway_until(tab, 20.0)
+  expect so_far(tab) == "So far: Edith (13.1 s) and Ada (15.1 s)."
+}
 
 test "swaying a little fast puts the wrong person to sleep, and the page says so" {
   set_time_limit(2m)
